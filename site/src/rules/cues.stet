@@ -23,9 +23,11 @@ pub const props: List<Prop> = [:tape, :sandwich, :puddle, :sticker]
 
 // How much of the smell of mold gets out of a crate.
 pub type Smell = absent | faint | strong
+pub Smell is Json
 
 // All that she can tell about one crate. Whether its fruit is spoiled isn't among it.
 pub data Clues { smell: Smell = :absent, props: List<Prop> = [], is_last: Bool = false }
+pub Clues is Json
 
 pub fn Clues.has(self, cue: Cue) -> Bool {
   match cue {

@@ -1,0 +1,55 @@
+// One walk along a row of crates, from left to right.
+import json { Json }
+import ./crates { Place, Row, row_size }
+import ./mind { Mind }
+import ./tally { Reward, Tally, Visit }
+
+pub type Search { pub readonly row: Row, pub readonly visits: List<Visit> }
+  // Each crate that she has reached has one visit, which is judged by what's really in the crate.
+  claim @visits.size <= row_size
+  claim every place in 0..@visits.size {
+    @visits[place].is_moldy == @row[place].contents.is_moldy
+      and @visits[place].clues == @row[place].clues(place)
+  }
+
+pub Search is Json
+
+pub fn Search.new(take row: Row) -> Search { Search { row, visits: [] } }
+
+// This is none once she has searched the whole row.
+pub fn Search.next_place(self) -> Place? { Place.of(@visits.size) }
+
+pub fn Search.tally(self) -> Tally { Tally(@visits) }
+
+pub fn Search.sniff(edit self, mind: Mind) {
+  claim identical(@row, old @row)
+  claim if old @next_place() is some(place) {
+    @visits.size == place + 1
+      and @visits[..place] == old @visits
+      and @visits[place].sat == mind.sits(@row[place].clues(place))
+  } else {
+    identical(self, old self)
+  }
+
+  place = @next_place() else return
+  clues = @row[place].clues(place)
+  is_moldy = @row[place].contents.is_moldy
+  @visits.push(Visit { wag: mind.wag(clues), sat: mind.sits(clues), clues, is_moldy })
+}
+
+// Whether she sat at the latest crate, and has had no answer.
+pub fn Search.has_open_sit(self) -> Bool {
+  @visits.last() is some(visit) and visit.sat and visit.reward is none
+}
+
+pub fn Search.answer_sit(edit self, reward: Reward, edit mind: Mind) {
+  proved require @has_open_sit()
+  claim not @has_open_sit()
+
+  edit visit = @visits[@visits.size - 1]
+  visit.reward = reward
+  match reward {
+    :treat => mind.credit(visit.clues)
+    :nothing => mind.doubt(visit.clues)
+  }
+}
