@@ -1,0 +1,44 @@
+// The practice row that the trainer lays out, from a small cupboard of supplies.
+import json { Json }
+import ./crates { Contents, Crate, Place, Row, row_size }
+import ./cues { Prop }
+
+// There isn't enough to work on every shortcut at once, so it pays to find out which she follows.
+pub const spoons_a_lesson = 4
+pub const props_a_lesson = 5
+
+pub type Shortage = mold | props
+
+pub type Layout { pub readonly row: Row }
+  claim @row.sum(crate => crate.contents.spoons) <= spoons_a_lesson
+  claim @row.sum(crate => crate.props.size) <= props_a_lesson
+
+pub Layout is Json
+
+pub fn Layout.new() -> Layout { Layout { row: [Crate {}; row_size] } }
+
+pub fn Layout.of(take row: Row) -> Layout {
+  if row.sum(crate => crate.contents.spoons) > spoons_a_lesson { fail Shortage.mold }
+  if row.sum(crate => crate.props.size) > props_a_lesson { fail Shortage.props }
+  Layout { row }
+}
+
+pub fn Layout.spoons_left(self) -> Int {
+  spoons_a_lesson - @row.sum(crate => crate.contents.spoons)
+}
+
+pub fn Layout.props_left(self) -> Int { props_a_lesson - @row.sum(crate => crate.props.size) }
+
+pub fn Layout.packed(self, place: Place, contents: Contents) -> Layout {
+  var row = @row
+  row[place].contents = contents
+  Layout.of(row)
+}
+
+// Puts the prop on the crate, or takes it off if it's already there.
+pub fn Layout.toggled(self, place: Place, prop: Prop) -> Layout {
+  var row = @row
+  edit props = row[place].props
+  if props.has(prop) { props.retain(other => other != prop) } else { props.push(prop) }
+  Layout.of(row)
+}

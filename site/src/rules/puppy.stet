@@ -1,0 +1,80 @@
+// What differs from one puppy to the next. It all comes from her seed, and most of it is a secret.
+import json { Json }
+import random
+import ./crates { Crate, Row }
+import ./cues { Clues, Prop, Shortcut, props, shortcuts }
+import ./layout { Layout }
+import ./mind { Mind, wag_to_sit }
+
+pub const lesson_count = 9
+pub const guard_biscuits = 10
+
+const names: List<Text> = ["Mabel", "Pickle", "Hazel", "Dottie", "Pepper", "Olive", "Maple"]
+
+// On the night before this day, the night guard feeds her biscuits beside a fresh crate with a
+// prop.
+pub data Mishap { day: Int, prop: Prop }
+pub Mishap is Json
+
+pub data Puppy {
+  seed: u32,
+  name: Text,
+  habit: Shortcut,
+  mishaps: List<Mishap>,
+  inspection_days: List<Int>,
+}
+
+pub Puppy is Json
+
+// Each inspection follows a new shortcut, and leaves at least one lesson in which to undo it.
+pub fn Puppy.new(seed: u32) -> Puppy {
+  var rng = random.new(seed)
+  habit = shortcuts[seed % shortcuts.size]
+  others = shuffled_props(habit, edit rng)
+  Puppy {
+    seed,
+    name: names[seed % names.size],
+    habit,
+    mishaps: [Mishap { day: 4, prop: others[0] }, Mishap { day: 7, prop: others[1] }],
+    inspection_days: [1, rng.between(4, 6), rng.between(7, 8)],
+  }
+}
+
+fn shuffled_props(except: Shortcut, edit rng: random.Rng) -> List<Prop> {
+  var others = props.filter(prop => prop != except)
+  rng.shuffle(edit others)
+  others
+}
+
+// She arrives knowing nothing about mold, and trusting her habit just enough to sit for it.
+pub fn Puppy.first_mind(self) -> Mind {
+  var mind = Mind {}
+  mind.levels[Int(@habit)] = wag_to_sit
+  mind
+}
+
+// Her last trainer's row. Her habit happens to go with the mold, so she looks like a genius.
+pub fn Puppy.first_layout(self) -> Layout {
+  var rng = random.stream(@seed, 1)
+  [a, b, c, ..] = shuffled_props(@habit, edit rng) else panic("there are too few props")
+  plain = Crate {}
+  row: Row = if Prop.of(@habit) is some(habit) {
+    [plain, rotten([habit, a]), fresh([c]), plain, rotten([habit, b]), plain]
+  } else {
+    [fresh([a]), plain, fresh([c]), fresh([b]), plain, rotten([a, b])]
+  }
+
+  Layout.of(row) catch _ { panic("the first lesson needs more supplies than there are") }
+}
+
+fn fresh(take dressing: List<Prop>) -> Crate { Crate { props: dressing } }
+fn rotten(take dressing: List<Prop>) -> Crate { Crate { contents: :rotten, props: dressing } }
+
+pub fn Puppy.mishap_before(self, day: Int) -> Mishap? {
+  @mishaps.first_where(mishap => mishap.day == day)
+}
+
+// She learns from the guard's biscuits just as she does from a trainer's treats.
+pub fn Mishap.spoil(self, edit mind: Mind) {
+  for _ in 0..guard_biscuits { mind.credit(Clues { props: [@prop] }) }
+}
