@@ -1,0 +1,58 @@
+// Her first real shift, where the crates are as messy as they come off the truck.
+import random
+import ./crates { Crate, Row, row_size }
+import ./tally { Tally }
+
+pub const pallet_count = 3
+
+// Every shortcut is on at least three fresh crates, so a dog who still sits for any one of them
+// isn't hired. No mold is sealed, so a good nose can be perfect.
+const pallets: [Row; pallet_count] = [
+  [
+    Crate { contents: :rotten },
+    Crate { contents: :speck, props: [:tape] },
+    Crate { props: [:tape] },
+    Crate { props: [:sandwich, :puddle] },
+    Crate {},
+    Crate { props: [:sticker] },
+  ],
+  [
+    Crate { contents: :speck },
+    Crate { contents: :rotten, props: [:puddle] },
+    Crate { props: [:sandwich] },
+    Crate { props: [:tape, :sticker] },
+    Crate { props: [:puddle] },
+    Crate {},
+  ],
+  [
+    Crate { contents: :speck },
+    Crate { contents: :rotten },
+    Crate { contents: :speck, props: [:sandwich, :sticker] },
+    Crate { props: [:tape, :puddle] },
+    Crate { props: [:sandwich, :puddle, :sticker] },
+    Crate { props: [:tape, :sandwich] },
+  ],
+]
+
+pub fn pallet(seed: u32, index: Int) -> Row {
+  var row = copy pallets[index]
+  var rng = random.stream(seed, 2 + index)
+  rng.shuffle(edit row[..row_size - 1])
+  row
+}
+
+pub table Grade | title: Str     | remark: Str {
+  top_dog       | "Top dog"      | "She followed the mold, and nothing but the mold."
+  hired         | "Hired"        | "She isn't flawless, but she has earned her vest."
+  probation     | "On probation" | "There's a nose in there somewhere, under the superstitions."
+  office_dog    | "Office dog"   | "She won't be inspecting fruit. She is still a very good girl."
+}
+
+pub fn grade(tally: Tally) -> Grade {
+  match tally.mistakes() {
+    0 => :top_dog
+    1..=2 => :hired
+    3..=5 => :probation
+    else => :office_dog
+  }
+}
