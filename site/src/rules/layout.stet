@@ -30,14 +30,14 @@ pub fn Layout.spoons_left(self) -> Int {
 pub fn Layout.props_left(self) -> Int { props_a_lesson - @row.sum(crate => crate.props.size) }
 
 pub fn Layout.packed(self, place: Place, contents: Contents) -> Layout {
-  var row = @row
+  var row = copy @row
   row[place].contents = contents
   Layout.of(row)
 }
 
 // Puts the prop on the crate, or takes it off if it's already there.
 pub fn Layout.toggled(self, place: Place, prop: Prop) -> Layout {
-  var row = @row
+  var row = copy @row
   edit props = row[place].props
   if props.has(prop) { props.retain(other => other != prop) } else { props.push(prop) }
   Layout.of(row)

@@ -7,8 +7,8 @@ import ./cues { Clues, Cue, Shortcut, shortcuts }
 pub const least_trust = 10
 pub const most_trust = 100
 pub const wag_to_sit = 60
-pub const treat_credit = 5
-pub const letdown_cost = 10
+pub const treat_credit = 8
+pub const letdown_cost = 12
 
 pub type Trust = Int where least_trust <= it <= most_trust
 

@@ -15,13 +15,13 @@ test "she sits at 60, and not at 59" {
 test "a treat credits every cue that's there, up to 100" {
   var mind = copy muddled
   mind.credit(Clues { smell: :faint, props: [:puddle], is_last: true })
-  expect mind.levels == [36, 45, 15, 100, 14, 25]
+  expect mind.levels == [39, 45, 15, 100, 14, 28]
 }
 
 test "a sit for nothing costs every cue that's there, down to 10" {
   var mind = copy muddled
   mind.doubt(Clues { smell: :strong, props: [:tape, :sandwich] })
-  expect mind.levels == [21, 35, 10, 98, 14, 20]
+  expect mind.levels == [19, 33, 10, 98, 14, 20]
 }
 
 test "her favorite shortcut is never mold, and a tie goes to the first" {

@@ -7,7 +7,7 @@ import ./layout { Layout }
 import ./mind { Mind, wag_to_sit }
 
 pub const lesson_count = 9
-pub const guard_biscuits = 10
+pub const guard_biscuits = 7
 
 const names: List<Text> = ["Mabel", "Pickle", "Hazel", "Dottie", "Pepper", "Olive", "Maple"]
 

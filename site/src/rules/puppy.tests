@@ -17,5 +17,5 @@ test "her three secrets are all different" (seed: u32) {
 test "the guard's biscuits are enough to make her sit for that prop alone" {
   var mind = Mind {}
   Mishap { day: 4, prop: :puddle }.spoil(edit mind)
-  expect mind.levels == [10, 10, 10, 60, 10, 10]
+  expect mind.levels == [10, 10, 10, 66, 10, 10]
 }

@@ -28,11 +28,11 @@ test "an answer teaches her about the crate that she's sitting at" {
   expect not search.has_open_sit()
   search.sniff(mind)
   if search.has_open_sit() { search.answer_sit(:treat, edit mind) }
-  expect mind.levels == [65, 70, 10, 15, 10, 10]
+  expect mind.levels == [68, 70, 10, 18, 10, 10]
 
   search.sniff(mind)
   expect not search.has_open_sit()
   search.sniff(mind)
   if search.has_open_sit() { search.answer_sit(:nothing, edit mind) }
-  expect mind.levels == [65, 60, 10, 15, 10, 10]
+  expect mind.levels == [68, 58, 10, 18, 10, 10]
 }

@@ -1,0 +1,147 @@
+// The whole game: nine lessons, three surprise inspections, and a shift.
+import json { Json }
+import ./crates { Contents, Place, Row }
+import ./cues { Cue, Prop, Shortcut }
+import ./diary { Entry, Occasion }
+import ./inspection
+import ./layout { Layout }
+import ./mind { Mind }
+import ./puppy { Puppy, lesson_count }
+import ./search { Search }
+import ./shift
+import ./tally { Reward }
+
+// In `knock`, the inspector is at the door and waiting for the trainer's guess.
+pub type Phase = planning | searching(Occasion) | reviewing(Occasion) | knock | graduated
+pub Phase is Json
+
+pub type Move =
+  | pack(Place, Contents)
+  | toggle(Place, Prop)
+  | clear
+  | send_in
+  | sniff
+  | answer(Reward)
+  | guess(Shortcut)
+  | go_on
+
+pub type Course {
+  pub readonly puppy: Puppy,
+  pub readonly mind: Mind,
+  pub readonly day: Int,
+  pub readonly phase: Phase,
+  pub readonly layout: Layout,
+  pub readonly search: Search,
+  pub readonly diary: List<Entry>,
+}
+  // All through an inspection, the row tests a shortcut that she trusts no less than any other.
+  claim if @phase is :searching(:inspection(suspect, _)) {
+    inspection.tests(@search.row, suspect)
+      and every cue in Cue.all { cue == :mold or @mind.trust(cue) <= @mind.trust(suspect) }
+  }
+
+pub Course is Json
+
+pub fn Course.new(seed: u32) -> Course {
+  puppy = Puppy(seed)
+  layout = puppy.first_layout()
+  mind = puppy.first_mind()
+  Course { puppy, mind, day: 1, phase: :planning, search: Search(layout.row), layout, diary: [] }
+}
+
+// Treats are only allowed in lessons, so she waits for an answer only there.
+pub fn Course.is_begging(self) -> Bool { @phase == :searching(:lesson) and @search.has_open_sit() }
+
+// A move that doesn't belong to the phase, such as a second click on a button, does nothing.
+pub fn Course.play(edit self, move: Move) {
+  claim if fails { identical(self, old self) }
+
+  // She learns from an answer to a sit, or overnight from the guard, and from nothing else.
+  claim identical(@mind, old @mind)
+    or (move is :answer(_) and old @is_begging())
+    or @day != old @day
+
+  // A treat raises her trust in every cue at that crate, unless it's already complete.
+  claim if move == :answer(:treat)
+      and old @is_begging()
+      and old @search.visits.last() is some(visit) {
+    every cue: Cue {
+      if visit.clues.has(cue) {
+        @mind.trust(cue) > old @mind.trust(cue) or @mind.trust(cue) == 100
+      } else {
+        @mind.trust(cue) == old @mind.trust(cue)
+      }
+    }
+  }
+
+  // A row goes into the diary once, when all six of its crates have been searched.
+  claim if old @phase is :searching(_) and @phase is not :searching(_) {
+    @diary.size == old @diary.size + 1
+      and @diary[..@diary.size - 1] == old @diary
+      and @diary[@diary.size - 1].search == @search
+      and @search.visits.size == 6
+  } else {
+    identical(@diary, old @diary)
+  }
+
+  match (@phase, move) {
+    (:planning, :pack(place, contents)) => @layout = @layout.packed(place, contents)
+    (:planning, :toggle(place, prop)) => @layout = @layout.toggled(place, prop)
+    (:planning, :clear) => @layout = Layout()
+    (:planning, :send_in) => @begin(:lesson, @layout.row)
+    (:searching(occasion), :sniff) => @sniff(occasion)
+    (:searching(:lesson), :answer(reward)) => @answer(reward)
+    (:reviewing(occasion), :go_on) => @move_on_from(occasion)
+    (:knock, :guess(guess)) => {
+      @begin(:inspection(@mind.favorite_shortcut(), guess), inspection.row_for(@mind, @diary.size))
+    }
+    else => {}
+  }
+}
+
+fn Course.begin(edit self, occasion: Occasion, take row: Row) {
+  proved require if occasion is :inspection(suspect, _) {
+    suspect == @mind.favorite_shortcut() and inspection.tests(row, suspect)
+  }
+
+  @search = Search(row)
+  @phase = :searching(occasion)
+}
+
+fn Course.sniff(edit self, occasion: Occasion) {
+  if @is_begging() { return }
+  @search.sniff(@mind)
+  @finish_if_done(occasion)
+}
+
+fn Course.answer(edit self, reward: Reward) {
+  if not @is_begging() { return }
+  @search.answer_sit(reward, edit @mind)
+  @finish_if_done(:lesson)
+}
+
+fn Course.finish_if_done(edit self, occasion: Occasion) {
+  if @search.next_place() is not none or @is_begging() { return }
+  @diary.push(Entry { day: @day, occasion, search: @search, mind: @mind })
+  @phase = :reviewing(occasion)
+}
+
+fn Course.move_on_from(edit self, occasion: Occasion) {
+  match occasion {
+    :lesson if @puppy.inspection_days.has(@day) => @phase = :knock
+    :lesson if @day >= lesson_count => @begin_pallet(0)
+    :lesson | :inspection(_, _) => @sleep()
+    :shift(pallet) if pallet + 1 < shift.pallet_count => @begin_pallet(pallet + 1)
+    :shift(_) => @phase = :graduated
+  }
+}
+
+fn Course.begin_pallet(edit self, pallet: Int) {
+  @begin(:shift(pallet), shift.pallet(@puppy.seed, pallet))
+}
+
+fn Course.sleep(edit self) {
+  @phase = :planning
+  @day += 1
+  if @puppy.mishap_before(@day) is some(mishap) { mishap.spoil(edit @mind) }
+}

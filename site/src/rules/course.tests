@@ -1,0 +1,78 @@
+import json
+import ./diary
+import ./layout { Shortage }
+import ./tally { Tally }
+import ./trainers { coached, drilled, finish_row }
+
+// Puppy 0 follows blue tape. Her first row has rotten, taped crates in the second and fifth places.
+fn begging_puppy() -> Course {
+  var course = Course(0)
+  for move in [Move.send_in, Move.sniff, Move.sniff] { course.play(move) }
+  course
+}
+
+test "she waits for her answer, and a second answer teaches her nothing more" {
+  var course = begging_puppy()
+  course.play(:sniff)
+  expect course.is_begging() and course.search.visits.size == 2
+
+  course.play(:answer(:treat))
+  course.play(:answer(:treat))
+  course.play(:answer(:nothing))
+  expect (course.mind.trust(:mold), course.mind.trust(:tape)) == (18, 68)
+}
+
+test "the row can't be changed or left once she's searching it" {
+  var course = begging_puppy()
+  for move in [Move.pack(0, :fresh), Move.toggle(1, :tape), Move.clear, Move.send_in, Move.go_on] {
+    course.play(move)
+  }
+
+  expect course == begging_puppy()
+}
+
+test "a move that needs more supplies than there are is refused" {
+  var course = Course(0)
+  expect course.play(:pack(0, :speck)) fails Shortage.mold
+  expect course.play(:toggle(0, :tape)) fails Shortage.props
+}
+
+test "the first inspection exposes her habit, and teaches her nothing" (seed: u32) {
+  var course = Course(seed)
+  course.play(:send_in)
+  finish_row(edit course)
+  course.play(:go_on)
+  expect course.phase == :knock
+
+  mind_before = course.mind
+  course.play(:guess(:puddle))
+  finish_row(edit course)
+  expect course.phase == :reviewing(:inspection(course.puppy.habit, :puddle))
+  expect course.search.tally().misses == 2 and course.search.tally().false_alarms > 0
+  expect course.mind == mind_before
+  expect course.diary[1].was_guessed() == (course.puppy.habit == :puddle)
+}
+
+test "the guard spoils her on the night before the fourth lesson" {
+  course = drilled(0, 3)
+  prop = course.puppy.mishaps[0].prop
+  expect course.mind.trust(prop) == course.diary[3].mind.trust(prop) + 56
+}
+
+test "a course has nine lessons, three inspections and three pallets" (seed: u32) {
+  course = drilled(seed, 9)
+  expect course.phase == :graduated and course.diary.size == 15
+  expect course.diary.count(entry => entry.occasion == :lesson) == 9
+  expect course.diary.count(entry => entry.occasion is :shift(_)) == 3
+  expect json.try_decode<Course>(json.encode(course)) == course
+}
+
+test "repeating her old trainer's row never gets her hired" (seed: u32) {
+  expect shift.grade(diary.shift_tally(drilled(seed, 9).diary)) == :office_dog
+}
+
+test "with well-designed lessons, a puppy with any habit can be perfect" {
+  set_time_limit(120s)
+  course = coached(u32(each(0..5)), 9)
+  expect diary.shift_tally(course.diary) == Tally { finds: 7, correct_passes: 11 }
+}

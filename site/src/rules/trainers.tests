@@ -1,0 +1,68 @@
+// Trainers who play the game for the other tests.
+import random
+import ./course { Course, Move }
+import ./crates { Contents, Place, row_size }
+import ./cues { props, shortcuts }
+import ./mind { Mind }
+
+// Lets her search to the end of the row, with a treat for each find and none for a false alarm.
+pub fn finish_row(edit course: Course) {
+  while course.phase is :searching(_) {
+    course.play(:sniff)
+    is_find = course.search.visits.last()?.is_moldy == true
+    course.play(:answer(if is_find { :treat } else { :nothing }))
+  }
+}
+
+// Plays on to the next morning, or to the end. This trainer always blames the blue tape.
+pub fn finish_day(edit course: Course) {
+  course.play(:send_in)
+  while course.phase is not (:planning | :graduated) {
+    course.play(:guess(:tape))
+    finish_row(edit course)
+    course.play(:go_on)
+  }
+}
+
+// Repeats her old trainer's row for this many days.
+pub fn drilled(seed: u32, days: Int) -> Course {
+  var course = Course(seed)
+  for _ in 0..days { finish_day(edit course) }
+  course
+}
+
+// Tries out small changes to each day's row, and keeps those that would teach her more.
+pub fn coached(seed: u32, days: Int) -> Course {
+  var course = Course(seed), rng = random.new(seed)
+  for _ in 0..days {
+    for _ in 0..150 {
+      var trial = copy course
+      for _ in 0..3 {
+        trial.play(random_edit(edit rng)) catch _ { continue }
+      }
+
+      if promise(trial) >= promise(course) { course = trial }
+    }
+
+    finish_day(edit course)
+  }
+
+  course
+}
+
+fn random_edit(edit rng: random.Rng) -> Move {
+  place = Place(rng.below(row_size))
+  if rng.chance(0.4) {
+    :pack(place, Contents.all[rng.below(3)])
+  } else {
+    :toggle(place, props[rng.below(4)])
+  }
+}
+
+// The last place counts extra, since a row has only one with which to untrain her.
+fn promise(take course: Course) -> Int {
+  course.play(:send_in)
+  finish_row(edit course)
+  mind = course.mind
+  3 * mind.trust(:mold) - 2 * mind.trust(:last) - shortcuts.sum(cue => mind.trust(cue))
+}
