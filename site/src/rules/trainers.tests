@@ -3,7 +3,6 @@ import random
 import ./course { Course, Move }
 import ./crates { Contents, Place, row_size }
 import ./cues { props, shortcuts }
-import ./mind { Mind }
 
 // Lets her search to the end of the row, with a treat for each find and none for a false alarm.
 pub fn finish_row(edit course: Course) {

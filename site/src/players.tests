@@ -1,0 +1,21 @@
+// Steps that the page tests share.
+import json
+import test_tabs { BrowserTab, TestColor, css, open_blank_tab, wait }
+import ./rules/course { Course }
+import ./scene/floor_plan
+
+// Opens the page with this game saved in the browser.
+pub fn resume(course: Course) -> BrowserTab {
+  tab = open_blank_tab()
+  tab.set_frame_rate(5)
+  tab.store(:local, "course", json.encode(course))
+  tab.visit("/")
+  tab
+}
+
+// The color at a point of the picture, as "#rrggbb".
+pub fn color_at(tab: BrowserTab, x: F64, y: F64) -> Text {
+  scale = tab.bounding_box(css("canvas")).width / floor_plan.width
+  color = tab.color_at(css("canvas"), x * scale, y * scale)
+  "#{color.r.hex(2)}{color.g.hex(2)}{color.b.hex(2)}"
+}
