@@ -32,3 +32,17 @@ h1 { font-size: 1.5rem; font-weight: 700; color: #24504f }
 }
 
 canvas { display: block; width: 100% }
+
+.emblem { width: 22px; height: 22px; flex: none }
+
+/* These seven columns line up with those of the picture. */
+.under-crates { display: grid; grid-template-columns: repeat(7, minmax(0, 1fr)); min-height: 102px }
+.under-crates > * { padding: 8px; border-bottom: 1px solid var(--edge) }
+.under-crates > * + * { border-left: 1px solid var(--edge) }
+.crate-number { display: none; font-size: .8rem; font-weight: 700 }
+
+.figures { display: grid; grid-template-columns: 1fr; gap: 0; align-content: center; margin: 0; padding-inline: 12px; font-size: .85rem }
+.figures div { display: flex; justify-content: space-between; gap: 6px }
+.figures dd { margin: 0; font-weight: 700 }
+
+.toasts { --toasts-inset: 1rem 1rem auto auto }

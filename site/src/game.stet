@@ -1,6 +1,7 @@
 // The game that's being played, which is kept in the browser.
 import storage
-import ./rules/course { Course }
+import widgets/toasts
+import ./rules/course { Course, Move }
 
 var first_course = Course(random_seed())
 
@@ -8,3 +9,12 @@ live saved = storage.slot("course", @first_course)
 pub live current = @saved.value
 
 fn random_seed() -> u32 { u32(Random.below(1_000_000)) }
+
+pub fn play(move: Move) {
+  @saved.change(it => it.play(move)) catch shortage {
+    toasts.show(match shortage {
+      :mold => "There isn't enough mold left. Take some out of another crate."
+      :props => "All five props are out. Take one off another crate."
+    })
+  }
+}

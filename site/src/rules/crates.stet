@@ -9,11 +9,11 @@ pub type Place = Int where 0 <= it < row_size
 pub type Row = [Crate; row_size]
 
 // `spoons` is how much of a lesson's mold it takes to pack the crate.
-pub table Contents | label: Str    | is_moldy: Bool | smell: Smell | spoons: Int {
-  fresh            | "Fresh"       | false          | :absent      | 0
-  speck            | "A speck"     | true           | :faint       | 1
-  rotten           | "Rotten"      | true           | :strong      | 2
-  sealed           | "Sealed mold" | true           | :absent      | 1
+pub table Contents | label: Str | is_moldy: Bool | smell: Smell | spoons: Int {
+  fresh            | "Fresh"    | false          | :absent      | 0
+  speck            | "Speck"    | true           | :faint       | 1
+  rotten           | "Rotten"   | true           | :strong      | 2
+  sealed           | "Sealed"   | true           | :absent      | 1
 }
 
 pub Contents is Json
