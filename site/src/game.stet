@@ -2,7 +2,9 @@
 import storage
 import widgets/toasts
 import ./rules/course { Course, Move }
+import ./scene/motion { Motion }
 
+pub var motion = Motion()
 var first_course = Course(random_seed())
 
 live saved = storage.slot("course", @first_course)
@@ -16,5 +18,13 @@ pub fn play(move: Move) {
       :mold => "There isn't enough mold left. Take some out of another crate."
       :props => "All five props are out. Take one off another crate."
     })
+  }
+}
+
+pub fn pass_time(seconds: F64) {
+  @motion.advance(@current, seconds)
+  if @motion.has_made_up_her_mind() {
+    play(:sniff)
+    @motion.notice(@current)
   }
 }

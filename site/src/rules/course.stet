@@ -1,7 +1,7 @@
 // The whole game: nine lessons, three surprise inspections, and a shift.
 import json { Json }
 import ./crates { Contents, Place, Row }
-import ./cues { Cue, Prop, Shortcut }
+import ./cues { Clues, Cue, Prop, Shortcut }
 import ./diary { Entry, Occasion }
 import ./inspection
 import ./layout { Layout }
@@ -51,6 +51,14 @@ pub fn Course.new(seed: u32) -> Course {
 
 // Treats are only allowed in lessons, so she waits for an answer only there.
 pub fn Course.is_begging(self) -> Bool { @phase == :searching(:lesson) and @search.has_open_sit() }
+
+// What she can notice at the crate that she has still to decide about.
+pub fn Course.next_clues(self) -> Clues? {
+  place = try @search.next_place()
+  @search.row[place].clues(place)
+}
+
+pub fn Course.next_wag(self) -> Int? { @mind.wag(try @next_clues()) }
 
 // A move that doesn't belong to the phase, such as a second click on a button, does nothing.
 pub fn Course.play(edit self, move: Move) {

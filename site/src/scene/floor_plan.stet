@@ -9,6 +9,7 @@ pub const column_width = 180.0
 pub const crate_y = 328.0
 pub const dog_y = 418.0
 pub const basket_x = 88.0
+pub const basket_y = 356.0
 
 pub fn crate_x(place: Int) -> F64 { column_width * (F64(place) + 1.5) }
 

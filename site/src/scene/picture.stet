@@ -1,16 +1,44 @@
 // Puts the whole picture together.
 import ../rules/course { Course }
+import ./beagle
 import ./crate_picture
 import ./emblems
-import ./floor_plan { crate_x, crate_y }
+import ./floor_plan { basket_x, basket_y, crate_x, crate_y, dog_y, mix }
+import ./motion { Motion }
 import ./pen { Pen }
 import ./warehouse
 
-pub fn draw(pen: Pen, course: Course) {
+// `clock` is in seconds, and only moves things that are there for decoration.
+pub fn draw(pen: Pen, course: Course, motion: Motion, clock: F64) {
   warehouse.draw(pen, false)
+  draw_crates(pen, course, clock)
   draw_end_flag(pen)
-  for place, crate in course.layout.row {
-    pen.at(crate_x(place), crate_y, () => crate_picture.draw(pen, crate, place + 1, 1.0, 0.0))
+  draw_dog(pen, motion, clock)
+}
+
+fn draw_crates(pen: Pen, course: Course, clock: F64) {
+  row = if course.phase == :planning { course.layout.row } else { course.search.row }
+  for place, crate in row {
+    pen.at(crate_x(place), crate_y, () => crate_picture.draw(pen, crate, place + 1, 1.0, clock))
+  }
+}
+
+fn draw_dog(pen: Pen, motion: Motion, clock: F64) {
+  pen.at(basket_x, basket_y, () => beagle.draw_basket_back(pen))
+  is_in_basket = motion.x < basket_x + 10.0
+  if not is_in_basket {
+    pen.at(basket_x, basket_y, () => beagle.draw_basket_front(pen))
+  }
+
+  // Her basket is further back than the lane that she works in.
+  nearness = min((motion.x - basket_x) / 80.0, 1.0)
+  pen.at(motion.x, mix(basket_y, dog_y, nearness), size: mix(0.95, 1.2, nearness), () => {
+    if motion.faces_left { pen.mirror() }
+    beagle.draw(pen, motion.pose, false, clock)
+  })
+
+  if is_in_basket {
+    pen.at(basket_x, basket_y, () => beagle.draw_basket_front(pen))
   }
 }
 

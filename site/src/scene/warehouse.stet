@@ -20,7 +20,7 @@ fn draw_wall(pen: Pen) {
 }
 
 fn draw_floor(pen: Pen) {
-  pen.wash((wall_bottom, "#bfae92"), (height, "#e6d8bd"), "M0 {wall_bottom}H{width}V{height}H0z")
+  pen.wash((wall_bottom, "#9c917c"), (height, "#c4b79c"), "M0 {wall_bottom}H{width}V{height}H0z")
   pen.box("#f2c230", 0, 428, width, 5)
   for place in 0..6 {
     edge = crate_x(place) - 90.0

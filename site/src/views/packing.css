@@ -1,6 +1,6 @@
 .crate-controls { display: grid; gap: 6px; align-content: center }
 
-select { width: 100%; min-width: 0; padding-inline: 8px 22px; font-size: .82rem; background-position-x: calc(100% - 4px) }
+select { width: 100%; min-width: 0; padding-inline: 7px 24px; font-size: .8rem }
 select.moldy { background-color: #e6f2dc; font-weight: 600 }
 
 .props { display: grid; grid-template-columns: repeat(4, 1fr); gap: 3px }

@@ -7,11 +7,23 @@ import ../scene/picture
 
 fn paint(canvas: HTMLCanvasElement) {
   pen = Pen { context: canvas.get_context("2d") else return }
+  var last_frame = await Window.next_frame()
   loop {
+    now = await Window.next_frame()
+
+    // A hidden tab gets no frames, so a long gap counts as a short one.
+    game.pass_time(min(now - last_frame, 250.0) / 1000.0)
+    last_frame = now
+
+    clock = if Window.matches_media("(prefers-reduced-motion: reduce)") {
+      0.0
+    } else {
+      now / 1000.0
+    }
+
     sharpness = window.device_pixel_ratio.clamp(1.0, 2.0)
     resize(canvas, floor_plan.width * sharpness, floor_plan.height * sharpness)
-    pen.at(0, 0, size: sharpness, () => picture.draw(pen, game.current))
-    _ = await Window.next_frame()
+    pen.at(0, 0, size: sharpness, () => picture.draw(pen, game.current, game.motion, clock))
   }
 }
 
