@@ -46,3 +46,13 @@ canvas { display: block; width: 100% }
 .figures dd { margin: 0; font-weight: 700 }
 
 .toasts { --toasts-inset: 1rem 1rem auto auto }
+
+.result { display: grid; gap: 4px; place-content: center; justify-items: center; text-align: center; font-size: .85rem }
+.result small { font-size: .78rem; color: #4b4032 }
+.outcome { padding: 1px 10px; border-radius: 99px }
+.noticed { display: flex; gap: 2px; min-height: 22px; align-items: center }
+
+.is-find { background: #cdebc0; color: #1c5220 }
+.is-miss { background: #fbd0c9; color: #8e1f14 }
+.is-false_alarm { background: #ffdfa3; color: #714200 }
+.is-correct_pass { background: #e9e6dc; color: #45433b }

@@ -1,6 +1,6 @@
 // Steps that the page tests share.
 import json
-import test_tabs { BrowserTab, TestColor, css, open_blank_tab, wait }
+import test_tabs { BrowserTab, TestColor, becomes_true, css, open_blank_tab, wait }
 import ./rules/course { Course }
 import ./scene/floor_plan
 
@@ -18,4 +18,23 @@ pub fn color_at(tab: BrowserTab, x: F64, y: F64) -> Text {
   scale = tab.bounding_box(css("canvas")).width / floor_plan.width
   color = tab.color_at(css("canvas"), x * scale, y * scale)
   "#{color.r.hex(2)}{color.g.hex(2)}{color.b.hex(2)}"
+}
+
+// Waits for her to get to the point where this shows.
+pub fn wait_for(tab: BrowserTab, target: Str) {
+  expect becomes_true(40s, () => tab.is_visible(target))
+}
+
+pub fn click_when_shown(tab: BrowserTab, button: Str) {
+  wait_for(tab, button)
+  tab.click(button)
+}
+
+pub fn headline(tab: BrowserTab) -> Text { tab.texts(css(".prompt h2")).join("") }
+
+// The finds, misses, false alarms and correct passes that show under the picture.
+pub fn score(tab: BrowserTab) -> Text { tab.texts(css(".warehouse .figures dd")).join(" ") }
+
+pub fn saved_course(tab: BrowserTab) -> Course {
+  json.decode<Course>(tab.stored(:local, "course") else "")
 }

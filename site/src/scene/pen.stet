@@ -66,7 +66,7 @@ pub fn Pen.at(
   @context.translate(x, y)
   @context.rotate(turn)
   @context.scale(size, size)
-  @context.global_alpha = @context.global_alpha * opacity
+  if opacity < 1.0 { @context.global_alpha = opacity }
   draw()
   @context.restore()
 }

@@ -1,0 +1,77 @@
+import test_tabs { css, open_tab, wait }
+import ./players { click_when_shown, headline, resume, saved_course, score, wait_for }
+import ./rules/course { Course }
+
+with test_tabs
+
+// Puppy 0 is Mabel, who follows blue tape. Puppy 4 is Pepper, who follows the last place.
+
+test "a lesson shows what she did at each crate, and counts it once" {
+  tab = resume(Course(0))
+  tab.click("Clear the row")
+  tab.type("Contents of crate 1", "Rotten, 2 spoons")
+  tab.type("Contents of crate 4", "Speck, 1 spoon")
+  for number in [1, 2, 3] { tab.click("Blue tape on crate {number}") }
+  tab.click("Puddle on crate 3")
+  tab.click("Send her in")
+
+  wait_for(tab, "Mabel sits at crate 1, and it's moldy!")
+  expect tab.has_text(css(".prompt"), "A treat will credit the smell of mold and blue tape.")
+  tab.click("Give a treat")
+  wait_for(tab, "Mabel sits at crate 2, but it's fresh.")
+  expect score(tab) == "1 0 1 0"
+  tab.click("No treat")
+  click_when_shown(tab, "No treat")
+
+  wait_for(tab, "3 of 6 right.")
+  expect score(tab) == "1 1 2 2"
+  expect tab.texts(css(".outcome"))
+    == ["Find", "False alarm", "False alarm", "Miss", "Correct pass", "Correct pass"]
+  expect tab.texts(css(".result small")) == [
+    "Wag 70, sat, got a treat",
+    "Wag 68, sat, no treat",
+    "Wag 66, sat, no treat",
+    "Wag 12, walked on",
+    "Wag 0, walked on",
+    "Wag 10, walked on",
+  ]
+  expect tab.has_text(css(".prompt"), "She walked past mold")
+}
+
+test "she waits for her treat, even through a reload" {
+  tab = resume(Course(0))
+  tab.click("Send her in")
+  wait(15s)
+  tab.reload()
+  wait(5s)
+  expect headline(tab) == "Mabel sits at crate 2, and it's moldy!" and score(tab) == "1 0 0 1"
+}
+
+test "a double click gives one treat, and doesn't press the button that comes next" {
+  tab = resume(Course(4))
+  tab.click("Send her in")
+  wait_for(tab, "Give a treat")
+  tab.double_click("Give a treat")
+  expect headline(tab) == "6 of 6 right."
+  expect saved_course(tab).mind.trust(:last) == 68
+}
+
+test "Enter presses the main button, but only once if it's held" {
+  tab = resume(Course(0))
+  tab.key_down("enter")
+  wait_for(tab, "Give a treat")
+  tab.key_repeat("enter")
+  expect tab.is_focused("Give a treat")
+}
+
+test "two tabs that run the same lesson search each crate once" {
+  first = resume(Course(0))
+  second = open_tab("/")
+  second.set_frame_rate(5)
+  first.click("Send her in")
+  click_when_shown(second, "Give a treat")
+  click_when_shown(first, "Give a treat")
+  wait_for(second, "6 of 6 right.")
+  expect score(first) == "2 0 0 4" and score(second) == "2 0 0 4"
+  expect saved_course(first).mind.trust(:mold) == 26
+}

@@ -1,0 +1,39 @@
+// Says what's happening, and offers what can be done about it.
+import icons { Icon }
+import ../game
+import ../rules/course { Course, Move }
+import ../words/narration
+
+pub view Prompt(course: Course) {
+  live line = narration.line(course)
+
+  // The next button takes the focus, so a key that's held down would press that one too.
+  <div
+    class="prompt"
+    on.keydown={if event.repeat and event.key == "Enter" { event.prevent_default() }}
+  >
+    <div role="status">
+      <h2>{@line.title}</h2>
+      <p>{@line.detail}</p>
+    </div>
+    <div class="choices"><Choices course={course}/></div>
+  </div>
+}
+
+view Choices(course: Course) {
+  match course.phase {
+    :planning => {
+      <Choice move={:clear}>"Clear the row"</Choice>
+      <Choice move={:send_in} is_main={true}><Icon name={icons.paw_print}/>"Send her in"</Choice>
+    }
+    :searching(_) => if course.is_begging() {
+      <Choice move={:answer(:nothing)}>"No treat"</Choice>
+      <Choice move={:answer(:treat)} is_main={true}><Icon name={icons.bone}/>"Give a treat"</Choice>
+    }
+    else => <Choice move={:go_on} is_main={true}>"Call it a day"</Choice>
+  }
+}
+
+view Choice(move: Move, children: view(), is_main: Bool = false) {
+  <button class.primary={is_main} autofocus={is_main} on.click={game.play(move)}>children()</button>
+}

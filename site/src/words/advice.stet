@@ -1,0 +1,25 @@
+// A word of advice after a lesson. It goes only by what the trainer could see, so it gives away
+// nothing that's in her head.
+import ../rules/cues { shortcuts }
+import ../rules/tally { Visit }
+
+pub fn after_lesson(visits: [Visit]) -> Str {
+  treated = visits.filter(visit => visit.reward == :treat)
+  if treated.any(visit => not visit.is_moldy) {
+    "You paid her for fresh fruit, so she now believes in whatever else was on that crate."
+  } else if treated.any(visit => not visit.clues.has(:mold)) {
+    "She can't smell sealed mold. All the credit for that treat went to her shortcuts."
+  } else if visits.any(visit => visit.clues.has(:mold) and visit.reward == :nothing) {
+    "She found mold and got nothing for it, so she trusts her nose less."
+  } else if not visits.any(visit => visit.sat) {
+    "She never sat, so she learned nothing. Cues add up: pile several on one crate to tempt her."
+  } else if visits.any(visit => visit.clues.has(:mold) and not visit.sat) {
+    "She walked past mold, and a pass teaches her nothing. Add a cue that she likes, to earn a sit."
+  } else if visits.any(visit => visit.reward == :nothing) {
+    "Fooling her in practice is good news. A sit for nothing weakens every cue on the crate."
+  } else if treated.any(visit => shortcuts.any(cue => visit.clues.has(cue))) {
+    "What a nose! At least, it looks that way. Mold wasn't the only thing that got the credit."
+  } else {
+    "Mold got all the credit today. Her shortcuts won't fade, though, until she sits for them in vain."
+  }
+}
