@@ -6,6 +6,7 @@ import ./emblems
 import ./floor_plan { basket_x, basket_y, crate_x, crate_y, dog_y, mix }
 import ./motion { Motion }
 import ./pen { Pen }
+import ./thoughts
 import ./warehouse
 
 // `clock` is in seconds, and only moves things that are there for decoration.
@@ -14,6 +15,7 @@ pub fn draw(pen: Pen, course: Course, motion: Motion, clock: F64) {
   draw_crates(pen, course, clock)
   draw_end_flag(pen)
   draw_dog(pen, motion, clock)
+  thoughts.draw(pen, course, motion, clock)
 }
 
 fn draw_crates(pen: Pen, course: Course, clock: F64) {

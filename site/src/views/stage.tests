@@ -1,6 +1,7 @@
 import test_tabs { wait }
 import ../players { color_at, resume }
-import ../rules/course { Course }
+import ../rules/course { Course, Move }
+import ../rules/trainers { finish_row }
 import ../scene/floor_plan { crate_x }
 
 with test_tabs
@@ -11,4 +12,30 @@ test "the tape is drawn on the crates that have it" {
   expect [0, 1, 2, 3, 4, 5].filter(
     place => color_at(tab, crate_x(place) + 30.0, 285.0) == "#2563d9"
   ) == [1, 4]
+}
+
+test "each meter is as long as her wag, and turns yellow if she sat" {
+  var course = Course(0)
+  course.play(:send_in)
+  finish_row(edit course)
+  tab = resume(course)
+  wait(1s)
+
+  // Her wag was 80 at the second crate, and 10 at the third. A meter starts 60 left of the middle.
+  expect color_at(tab, crate_x(1) + 16.0, 155.0) == "#ffd83d"
+  expect color_at(tab, crate_x(1) + 24.0, 155.0) == "#35595a"
+  expect color_at(tab, crate_x(2) - 54.0, 155.0) == "#9fd8cb"
+  expect color_at(tab, crate_x(2) - 46.0, 155.0) == "#35595a"
+}
+
+test "her thought bubble has the cues of the crate that she's sitting at" {
+  var course = Course(0)
+  for move in [Move.clear, Move.toggle(0, :tape), Move.toggle(0, :puddle), Move.send_in] {
+    course.play(move)
+  }
+
+  tab = resume(course)
+  wait(3s)
+  expect color_at(tab, 155.0, 59.0) == "#2563d9"
+  expect color_at(tab, 207.0, 72.0) == "#2bb0c4"
 }
