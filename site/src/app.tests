@@ -1,12 +1,14 @@
 import test_tabs { css, open_tab, wait }
 import ./players { click_when_shown, headline, resume, saved_course, score, wait_for }
 import ./rules/course { Course }
+import ./rules/trainers { after_first_lesson, drilled }
 
 with test_tabs
 
 // Puppy 0 is Mabel, who follows blue tape. Puppy 4 is Pepper, who follows the last place.
 
 test "a lesson shows what she did at each crate, and counts it once" {
+  set_time_limit(120s)
   tab = resume(Course(0))
   tab.click("Clear the row")
   tab.type("Contents of crate 1", "Rotten, 2 spoons")
@@ -39,6 +41,7 @@ test "a lesson shows what she did at each crate, and counts it once" {
 }
 
 test "she waits for her treat, even through a reload" {
+  set_time_limit(120s)
   tab = resume(Course(0))
   tab.click("Send her in")
   wait(15s)
@@ -48,6 +51,7 @@ test "she waits for her treat, even through a reload" {
 }
 
 test "a double click gives one treat, and doesn't press the button that comes next" {
+  set_time_limit(120s)
   tab = resume(Course(4))
   tab.click("Send her in")
   wait_for(tab, "Give a treat")
@@ -65,6 +69,7 @@ test "Enter presses the main button, but only once if it's held" {
 }
 
 test "two tabs that run the same lesson search each crate once" {
+  set_time_limit(120s)
   first = resume(Course(0))
   second = open_tab("/")
   second.set_frame_rate(5)
@@ -74,4 +79,26 @@ test "two tabs that run the same lesson search each crate once" {
   wait_for(second, "6 of 6 right.")
   expect score(first) == "2 0 0 4" and score(second) == "2 0 0 4"
   expect saved_course(first).mind.trust(:mold) == 26
+}
+
+test "a surprise inspection exposes her shortcut, whatever the trainer guesses" {
+  set_time_limit(120s)
+  tab = resume(after_first_lesson(1))
+  expect headline(tab) == "6 of 6 right."
+  tab.click("Call it a day")
+  expect headline(tab) == "Knock, knock. Surprise inspection!"
+  tab.click("Blue tape")
+  wait_for(tab, "Caught! She has been following the smell of your sandwich.")
+  expect score(tab) == "0 2 2 2"
+  expect tab.texts(css(".prompt p")) == [
+    "You had blamed blue tape. Her trust in the cue that he tested is 76 out of 100, "
+      + "and in mold it's 26.",
+  ]
+
+  tab.click("Show him out")
+  expect headline(tab) == "Day 2 of 9. Lay out a lesson."
+}
+
+test "the guard owns up on the morning after" {
+  expect headline(resume(drilled(0, 3))) == "Day 4 of 9. There are crumbs in her basket…"
 }

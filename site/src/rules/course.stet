@@ -49,6 +49,13 @@ pub fn Course.new(seed: u32) -> Course {
   Course { puppy, mind, day: 1, phase: :planning, search: Search(layout.row), layout, diary: [] }
 }
 
+pub fn Course.occasion(self) -> Occasion? {
+  match @phase {
+    :searching(occasion) | :reviewing(occasion) => occasion
+    :planning | :knock | :graduated => none
+  }
+}
+
 // Treats are only allowed in lessons, so she waits for an answer only there.
 pub fn Course.is_begging(self) -> Bool { @phase == :searching(:lesson) and @search.has_open_sit() }
 

@@ -2,7 +2,7 @@ import json
 import ./diary
 import ./layout { Shortage }
 import ./tally { Tally }
-import ./trainers { coached, drilled, finish_row }
+import ./trainers { after_first_lesson, coached, drilled, finish_row }
 
 // Puppy 0 follows blue tape. Her first row has rotten, taped crates in the second and fifth places.
 fn begging_puppy() -> Course {
@@ -38,9 +38,7 @@ test "a move that needs more supplies than there are is refused" {
 }
 
 test "the first inspection exposes her habit, and teaches her nothing" (seed: u32) {
-  var course = Course(seed)
-  course.play(:send_in)
-  finish_row(edit course)
+  var course = after_first_lesson(seed)
   course.play(:go_on)
   expect course.phase == :knock
 

@@ -13,6 +13,13 @@ pub fn finish_row(edit course: Course) {
   }
 }
 
+pub fn after_first_lesson(seed: u32) -> Course {
+  var course = Course(seed)
+  course.play(:send_in)
+  finish_row(edit course)
+  course
+}
+
 // Plays on to the next morning, or to the end. This trainer always blames the blue tape.
 pub fn finish_day(edit course: Course) {
   course.play(:send_in)

@@ -4,6 +4,7 @@ import ./beagle
 import ./crate_picture
 import ./emblems
 import ./floor_plan { basket_x, basket_y, crate_x, crate_y, dog_y, mix }
+import ./inspector
 import ./motion { Motion }
 import ./pen { Pen }
 import ./thoughts
@@ -11,18 +12,28 @@ import ./warehouse
 
 // `clock` is in seconds, and only moves things that are there for decoration.
 pub fn draw(pen: Pen, course: Course, motion: Motion, clock: F64) {
-  warehouse.draw(pen, false)
-  draw_crates(pen, course, clock)
+  has_inspector = course.phase == :knock or course.occasion() is some(:inspection(_, _))
+  warehouse.draw(pen, has_inspector)
+  if has_inspector { pen.at(basket_x, 294, () => inspector.draw(pen, clock)) }
+  draw_crates(pen, course, motion, clock)
   draw_end_flag(pen)
   draw_dog(pen, motion, clock)
   thoughts.draw(pen, course, motion, clock)
 }
 
-fn draw_crates(pen: Pen, course: Course, clock: F64) {
+fn draw_crates(pen: Pen, course: Course, motion: Motion, clock: F64) {
   row = if course.phase == :planning { course.layout.row } else { course.search.row }
   for place, crate in row {
-    pen.at(crate_x(place), crate_y, () => crate_picture.draw(pen, crate, place + 1, 1.0, clock))
+    open = openness(course, motion, place)
+    pen.at(crate_x(place), crate_y, () => crate_picture.draw(pen, crate, place + 1, open, clock))
   }
+}
+
+// A crate that someone else has packed keeps its lid on until she has decided about it.
+fn openness(course: Course, motion: Motion, place: Int) -> F64 {
+  latest = course.search.visits.size - 1
+  if course.occasion() is none | some(:lesson) or place < latest { return 1.0 }
+  if place == latest { min(motion.since_news / 0.35, 1.0) } else { 0.0 }
 }
 
 fn draw_dog(pen: Pen, motion: Motion, clock: F64) {

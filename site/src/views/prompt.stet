@@ -2,7 +2,9 @@
 import icons { Icon }
 import ../game
 import ../rules/course { Course, Move }
+import ../rules/cues { shortcuts }
 import ../words/narration
+import ./emblem { Emblem }
 
 pub view Prompt(course: Course) {
   live line = narration.line(course)
@@ -30,6 +32,10 @@ view Choices(course: Course) {
       <Choice move={:answer(:nothing)}>"No treat"</Choice>
       <Choice move={:answer(:treat)} is_main={true}><Icon name={icons.bone}/>"Give a treat"</Choice>
     }
+    :knock => for cue in shortcuts {
+      <Choice move={:guess(cue)}><Emblem cue={cue}/>{cue.label}</Choice>
+    }
+    :reviewing(:inspection(_, _)) => <Choice move={:go_on} is_main={true}>"Show him out"</Choice>
     else => <Choice move={:go_on} is_main={true}>"Call it a day"</Choice>
   }
 }

@@ -1,7 +1,7 @@
 import test_tabs { wait }
 import ../players { color_at, resume }
 import ../rules/course { Course, Move }
-import ../rules/trainers { finish_row }
+import ../rules/trainers { after_first_lesson }
 import ../scene/floor_plan { crate_x }
 
 with test_tabs
@@ -15,10 +15,7 @@ test "the tape is drawn on the crates that have it" {
 }
 
 test "each meter is as long as her wag, and turns yellow if she sat" {
-  var course = Course(0)
-  course.play(:send_in)
-  finish_row(edit course)
-  tab = resume(course)
+  tab = resume(after_first_lesson(0))
   wait(1s)
 
   // Her wag was 80 at the second crate, and 10 at the third. A meter starts 60 left of the middle.
@@ -38,4 +35,17 @@ test "her thought bubble has the cues of the crate that she's sitting at" {
   wait(3s)
   expect color_at(tab, 155.0, 59.0) == "#2563d9"
   expect color_at(tab, 207.0, 72.0) == "#2bb0c4"
+}
+
+test "the inspector's crates are drawn in place of the trainer's, with their lids on" {
+  var course = after_first_lesson(0)
+  course.play(:go_on)
+  course.play(:guess(:tape))
+  tab = resume(course)
+  wait(600ms)
+  expect color_at(tab, crate_x(3) + 30.0, 285.0) == "#2563d9"
+  expect color_at(tab, crate_x(4) + 30.0, 285.0) != "#2563d9"
+  expect color_at(tab, crate_x(0), 244.0) == "#a9722f"
+  wait(2s)
+  expect color_at(tab, crate_x(0), 244.0) != "#a9722f"
 }

@@ -1,8 +1,9 @@
 // What the page says at each point in the course.
 import ../rules/course { Course }
 import ../rules/cues { Clues }
-import ../rules/puppy { lesson_count }
+import ../rules/puppy { guard_biscuits, lesson_count }
 import ./advice
+import ./verdict
 
 pub data Line { title: Text, detail: Text }
 
@@ -10,6 +11,22 @@ pub fn line(course: Course) -> Line {
   match course.phase {
     :planning => morning(course)
     :searching(:lesson) => during_lesson(course)
+    :knock => Line {
+      title: "Knock, knock. Surprise inspection!",
+      detail: "“Anyone can pass their own test. I'll try the misleading cue that she trusts most. "
+        + "Care to guess which that is?”",
+    }
+    :searching(:inspection(_, _)) => Line {
+      title: "The inspector has brought his own crates.",
+      detail: "No treats are allowed, so she learns nothing from these. You can only watch.",
+    }
+    :reviewing(:inspection(suspect, guess)) => {
+      entry = course.diary.last() else panic("a finished row is always in the diary")
+      Line {
+        title: verdict.finding(entry, suspect),
+        detail: verdict.explanation(entry, suspect, guess),
+      }
+    }
     else => Line { title: score(course), detail: advice.after_lesson(course.search.visits) }
   }
 }
@@ -21,6 +38,12 @@ fn morning(course: Course) -> Line {
       title: "Meet {name}. Her last trainer swears that she can smell mold.",
       detail: "He left you his usual row. Send her in, and reward her when she sits beside the "
         + "spoiled fruit. You have {lesson_count} lessons before her first real shift.",
+    }
+  } else if course.puppy.mishap_before(course.day) is not none {
+    Line {
+      title: "Day {course.day} of {lesson_count}. There are crumbs in her basket…",
+      detail: "The night guard confesses to feeding {name} {guard_biscuits} biscuits beside a fresh "
+        + "crate. It had one of your props, but he forgets which. Lay out a row that will tell you.",
     }
   } else {
     Line { title: "Day {course.day} of {lesson_count}. Lay out a lesson.", detail: tip(course.day) }
