@@ -56,3 +56,18 @@ canvas { display: block; width: 100% }
 .is-miss { background: #fbd0c9; color: #8e1f14 }
 .is-false_alarm { background: #ffdfa3; color: #714200 }
 .is-correct_pass { background: #e9e6dc; color: #45433b }
+
+.notes { display: grid; grid-template-columns: minmax(0, 1fr) minmax(0, 2.2fr); gap: 12px; align-items: start }
+.note { display: grid; grid-template-columns: minmax(0, 1fr); gap: 10px; padding: 16px 18px; border-radius: 16px; background: var(--card); box-shadow: 0 0 0 1px var(--edge) }
+.note h2 { font: 700 1.1rem var(--font-heading); color: #24504f }
+.note p { font-size: .88rem; color: #5f5443 }
+
+.logbook :is(th, td) { padding: 5px 7px }
+.logbook th, .logbook th * { white-space: normal }
+.logbook td { white-space: nowrap }
+.wags { display: grid; grid-template-columns: repeat(6, 50px); gap: 3px }
+.wags > div { position: relative; display: grid; justify-items: center; align-content: end; padding: 3px 1px 1px; border-radius: 6px; font-size: .75rem }
+.wags .noticed { flex-wrap: wrap; justify-content: center; gap: 0; min-height: 15px }
+.wags .emblem { width: 15px; height: 15px }
+.logbook { --background: var(--card) }
+.logbook :is(th, td):first-child { text-align: left }

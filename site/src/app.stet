@@ -1,8 +1,10 @@
 import widgets/toasts
 import widgets/tooltips
 import ./game
+import ./views/logbook { Logbook }
 import ./views/packing { Packing }
 import ./views/prompt { Prompt }
+import ./views/reading { LatestReading }
 import ./views/results { Results }
 import ./views/stage { Stage }
 
@@ -18,6 +20,10 @@ view Page() {
       }
       <Prompt course={game.current}/>
     </section>
+    <div class="notes">
+      <LatestReading entries={game.current.diary}/>
+      <Logbook entries={game.current.diary}/>
+    </div>
     <toasts.ToastList/>
     <tooltips.Tooltips/>
   </main>

@@ -15,3 +15,5 @@ p { margin: 0; font-size: .98rem; line-height: 1.4; color: #4b4032 }
 
 .choices { display: flex; flex-wrap: wrap; gap: 8px }
 button { min-height: 46px; padding-inline: 16px; font-size: 1rem; font-weight: 600 }
+button:not(.primary) { border: 1px solid #cdbb95; background: #fff }
+button:not(.primary):hover { border-color: #24504f }
