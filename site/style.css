@@ -52,6 +52,11 @@ canvas { display: block; width: 100% }
 .outcome { padding: 1px 10px; border-radius: 99px }
 .noticed { display: flex; gap: 2px; min-height: 22px; align-items: center }
 
+.shift-score { display: grid; grid-template-columns: repeat(4, 1fr); gap: 0; margin: 0; text-align: center }
+.shift-score div { display: flex; flex-direction: column-reverse; justify-content: start; padding: 12px 4px }
+.shift-score dt { color: inherit }
+.shift-score dd { margin: 0; font: 700 2rem var(--font-heading) }
+
 .is-find { background: #cdebc0; color: #1c5220 }
 .is-miss { background: #fbd0c9; color: #8e1f14 }
 .is-false_alarm { background: #ffdfa3; color: #714200 }

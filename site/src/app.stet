@@ -1,11 +1,12 @@
 import widgets/toasts
 import widgets/tooltips
 import ./game
+import ./rules/diary { shift_tally }
 import ./views/logbook { Logbook }
 import ./views/packing { Packing }
 import ./views/prompt { Prompt }
 import ./views/reading { LatestReading }
-import ./views/results { Results }
+import ./views/results { Results, ShiftScore }
 import ./views/stage { Stage }
 
 view Page() {
@@ -13,10 +14,10 @@ view Page() {
     <header><h1>"What the Beagle Learned"</h1></header>
     <section class="warehouse" aria-label="The warehouse">
       <Stage/>
-      if game.current.phase == :planning {
-        <Packing layout={game.current.layout}/>
-      } else {
-        <Results search={game.current.search}/>
+      match game.current.phase {
+        :planning => <Packing layout={game.current.layout}/>
+        :graduated => <ShiftScore tally={shift_tally(game.current.diary)}/>
+        else => <Results search={game.current.search}/>
       }
       <Prompt course={game.current}/>
     </section>

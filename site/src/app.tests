@@ -1,7 +1,7 @@
 import test_tabs { css, open_tab, wait }
 import ./players { click_when_shown, headline, resume, saved_course, score, wait_for }
 import ./rules/course { Course }
-import ./rules/trainers { after_first_lesson, drilled }
+import ./rules/trainers { after_first_lesson, drilled, finish_row }
 
 with test_tabs
 
@@ -101,4 +101,27 @@ test "a surprise inspection exposes her shortcut, whatever the trainer guesses" 
 
 test "the guard owns up on the morning after" {
   expect headline(resume(drilled(0, 3))) == "Day 4 of 9. There are crumbs in her basket…"
+}
+
+// After nine days of the same row, Hazel sits for mold, or for any prop but a lone sandwich.
+test "her shift adds up three pallets, and then there's another puppy to train" {
+  set_time_limit(240s)
+  var course = drilled(2, 8)
+  course.play(:send_in)
+  finish_row(edit course)
+  tab = resume(course)
+  tab.click("Start her first shift")
+  wait_for(tab, "Pallet 1: 3 of 6 right.")
+  tab.click("Next pallet")
+  wait_for(tab, "Pallet 2: 4 of 6 right.")
+  expect tab.has_text(css(".prompt"), "She has made 5 mistakes tonight.")
+  tab.click("Next pallet")
+  click_when_shown(tab, "See what she learned")
+  expect headline(tab) == "Office dog: 10 of 18 right."
+  expect tab.texts(css(".shift-score dd")) == ["7", "0", "8", "3"]
+
+  wait(1s)
+  tab.click("Train another puppy")
+  expect headline(tab).starts_with("Meet ") and not headline(tab).contains("Hazel")
+  expect tab.count(css(".wags")) == 0
 }

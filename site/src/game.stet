@@ -12,6 +12,18 @@ pub live current = @saved.value
 
 fn random_seed() -> u32 { u32(Random.below(1_000_000)) }
 
+pub fn adopt_puppy() {
+  var course = Course(random_seed())
+
+  // A puppy with the same name or habit would feel like the old one.
+  while course.puppy.name == @current.puppy.name or course.puppy.habit == @current.puppy.habit {
+    course = Course(random_seed())
+  }
+
+  @saved.set(course)
+  @motion = Motion()
+}
+
 pub fn play(move: Move) {
   @saved.change(it => it.play(move)) catch shortage {
     toasts.show(match shortage {

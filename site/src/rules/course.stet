@@ -2,13 +2,13 @@
 import json { Json }
 import ./crates { Contents, Place, Row }
 import ./cues { Clues, Cue, Prop, Shortcut }
-import ./diary { Entry, Occasion }
+import ./diary { Entry, Occasion, shift_tally }
 import ./inspection
 import ./layout { Layout }
 import ./mind { Mind }
 import ./puppy { Puppy, lesson_count }
 import ./search { Search }
-import ./shift
+import ./shift { Grade }
 import ./tally { Reward }
 
 // In `knock`, the inspector is at the door and waiting for the trainer's guess.
@@ -54,6 +54,10 @@ pub fn Course.occasion(self) -> Occasion? {
     :searching(occasion) | :reviewing(occasion) => occasion
     :planning | :knock | :graduated => none
   }
+}
+
+pub fn Course.grade(self) -> Grade? {
+  if @phase == :graduated { shift.grade(shift_tally(@diary)) } else { none }
 }
 
 // Treats are only allowed in lessons, so she waits for an answer only there.

@@ -2,11 +2,11 @@
 import json { Json }
 import ./cues { Clues }
 
-pub table Outcome | label: Str     | plural: Str      | is_right: Bool {
-  find            | "Find"         | "Finds"          | true
-  miss            | "Miss"         | "Misses"         | false
-  false_alarm     | "False alarm"  | "False alarms"   | false
-  correct_pass    | "Correct pass" | "Correct passes" | true
+pub table Outcome | label: Str     | plural: Str {
+  find            | "Find"         | "Finds"
+  miss            | "Miss"         | "Misses"
+  false_alarm     | "False alarm"  | "False alarms"
+  correct_pass    | "Correct pass" | "Correct passes"
 }
 
 pub type Reward = treat | nothing
@@ -57,3 +57,5 @@ pub fn Tally.count(self, outcome: Outcome) -> Int {
 }
 
 pub fn Tally.mistakes(self) -> Int { @misses + @false_alarms }
+
+pub fn Tally.right(self) -> Int { @finds + @correct_passes }

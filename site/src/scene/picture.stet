@@ -1,6 +1,7 @@
 // Puts the whole picture together.
 import ../rules/course { Course }
 import ./beagle
+import ./ceremony
 import ./crate_picture
 import ./emblems
 import ./floor_plan { basket_x, basket_y, crate_x, crate_y, dog_y, mix }
@@ -17,8 +18,13 @@ pub fn draw(pen: Pen, course: Course, motion: Motion, clock: F64) {
   if has_inspector { pen.at(basket_x, 294, () => inspector.draw(pen, clock)) }
   draw_crates(pen, course, motion, clock)
   draw_end_flag(pen)
-  draw_dog(pen, motion, clock)
+  draw_dog(pen, motion, wears_vest(course), clock)
   thoughts.draw(pen, course, motion, clock)
+  if course.grade() is some(grade) { ceremony.draw(pen, course.puppy.name, grade, clock) }
+}
+
+fn wears_vest(course: Course) -> Bool {
+  course.occasion() is some(:shift(_)) or course.grade() is some(:top_dog | :hired)
 }
 
 fn draw_crates(pen: Pen, course: Course, motion: Motion, clock: F64) {
@@ -36,7 +42,7 @@ fn openness(course: Course, motion: Motion, place: Int) -> F64 {
   if place == latest { min(motion.since_news / 0.35, 1.0) } else { 0.0 }
 }
 
-fn draw_dog(pen: Pen, motion: Motion, clock: F64) {
+fn draw_dog(pen: Pen, motion: Motion, has_vest: Bool, clock: F64) {
   pen.at(basket_x, basket_y, () => beagle.draw_basket_back(pen))
   is_in_basket = motion.x < basket_x + 10.0
   if not is_in_basket {
@@ -47,7 +53,7 @@ fn draw_dog(pen: Pen, motion: Motion, clock: F64) {
   nearness = min((motion.x - basket_x) / 80.0, 1.0)
   pen.at(motion.x, mix(basket_y, dog_y, nearness), size: mix(0.95, 1.2, nearness), () => {
     if motion.faces_left { pen.mirror() }
-    beagle.draw(pen, motion.pose, false, clock)
+    beagle.draw(pen, motion.pose, has_vest, clock)
   })
 
   if is_in_basket {

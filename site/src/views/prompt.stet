@@ -3,6 +3,9 @@ import icons { Icon }
 import ../game
 import ../rules/course { Course, Move }
 import ../rules/cues { shortcuts }
+import ../rules/diary { Occasion }
+import ../rules/puppy { lesson_count }
+import ../rules/shift { pallet_count }
 import ../words/narration
 import ./emblem { Emblem }
 
@@ -35,8 +38,22 @@ view Choices(course: Course) {
     :knock => for cue in shortcuts {
       <Choice move={:guess(cue)}><Emblem cue={cue}/>{cue.label}</Choice>
     }
-    :reviewing(:inspection(_, _)) => <Choice move={:go_on} is_main={true}>"Show him out"</Choice>
-    else => <Choice move={:go_on} is_main={true}>"Call it a day"</Choice>
+    :reviewing(occasion) => <Choice move={:go_on} is_main={true}>
+      {next_step(occasion, course.day)}
+    </Choice>
+    :graduated => <button class="primary" on.click={game.adopt_puppy()}>
+      "Train another puppy"
+    </button>
+  }
+}
+
+fn next_step(occasion: Occasion, day: Int) -> Str {
+  match occasion {
+    :lesson if day < lesson_count => "Call it a day"
+    :lesson => "Start her first shift"
+    :inspection(_, _) => "Show him out"
+    :shift(pallet) if pallet + 1 < pallet_count => "Next pallet"
+    :shift(_) => "See what she learned"
   }
 }
 

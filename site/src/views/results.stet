@@ -23,7 +23,15 @@ pub view Results(search: Search) {
   </div>
 }
 
-pub view Score(tally: Tally) {
+pub view ShiftScore(tally: Tally) {
+  <dl class="shift-score">
+    for outcome in Outcome.all {
+      <div class="is-{outcome.name}"><dt>{outcome.plural}</dt><dd>{tally.count(outcome)}</dd></div>
+    }
+  </dl>
+}
+
+view Score(tally: Tally) {
   <dl class="figures">
     for outcome in Outcome.all {
       <div><dt>{outcome.plural}</dt><dd>{tally.count(outcome)}</dd></div>

@@ -1,7 +1,10 @@
 // What the page says at each point in the course.
 import ../rules/course { Course }
 import ../rules/cues { Clues }
+import ../rules/diary { shift_tally }
 import ../rules/puppy { guard_biscuits, lesson_count }
+import ../rules/shift { grade, pallet_count }
+import ../rules/tally { Tally }
 import ./advice
 import ./verdict
 
@@ -27,8 +30,26 @@ pub fn line(course: Course) -> Line {
         detail: verdict.explanation(entry, suspect, guess),
       }
     }
-    else => Line { title: score(course), detail: advice.after_lesson(course.search.visits) }
+    :reviewing(:lesson) => Line {
+      title: score(course.search.tally()),
+      detail: advice.after_lesson(course.search.visits),
+    }
+    :searching(:shift(pallet)) => Line {
+      title: "Her first real shift. Pallet {pallet + 1} of {pallet_count}.",
+      detail: "These came straight off the truck, and nobody knows what's in them.",
+    }
+    :reviewing(:shift(pallet)) => Line {
+      title: "Pallet {pallet + 1}: {score(course.search.tally())}",
+      detail: "She has made {shift_tally(course.diary).mistakes().with_noun("mistake", "mistakes")} "
+        + "tonight. The warehouse hires a dog who makes no more than 2.",
+    }
+    :graduated => ending(course)
   }
+}
+
+fn ending(course: Course) -> Line {
+  tally = shift_tally(course.diary)
+  Line { title: "{grade(tally).title}: {score(tally)}", detail: grade(tally).remark }
 }
 
 fn morning(course: Course) -> Line {
@@ -75,9 +96,8 @@ fn during_lesson(course: Course) -> Line {
   }
 }
 
-fn score(course: Course) -> Text {
-  total = course.search.visits.size
-  "{total - course.search.tally().mistakes()} of {total} right."
+fn score(tally: Tally) -> Text {
+  "{tally.right()} of {tally.right() + tally.mistakes()} right."
 }
 
 pub fn listed(clues: Clues) -> Text {
