@@ -76,3 +76,4 @@ canvas { display: block; width: 100% }
 .wags .emblem { width: 15px; height: 15px }
 .logbook { --background: var(--card) }
 .logbook :is(th, td):first-child { text-align: left }
+.story + .logbook { grid-column: 1 / -1 }

@@ -7,6 +7,7 @@ import ./views/packing { Packing }
 import ./views/prompt { Prompt }
 import ./views/reading { LatestReading }
 import ./views/results { Results, ShiftScore }
+import ./views/revelation { Revelation }
 import ./views/stage { Stage }
 
 view Page() {
@@ -22,7 +23,11 @@ view Page() {
       <Prompt course={game.current}/>
     </section>
     <div class="notes">
-      <LatestReading entries={game.current.diary}/>
+      if game.current.phase == :graduated {
+        <Revelation course={game.current}/>
+      } else {
+        <LatestReading entries={game.current.diary}/>
+      }
       <Logbook entries={game.current.diary}/>
     </div>
     <toasts.ToastList/>
