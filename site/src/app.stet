@@ -3,6 +3,7 @@ import widgets/tooltips
 import ./game
 import ./rules/diary { shift_tally }
 import ./views/logbook { Logbook }
+import ./views/masthead { Masthead }
 import ./views/packing { Packing }
 import ./views/prompt { Prompt }
 import ./views/reading { LatestReading }
@@ -12,7 +13,7 @@ import ./views/stage { Stage }
 
 view Page() {
   <main class="light">
-    <header><h1>"What the Beagle Learned"</h1></header>
+    <Masthead course={game.current}/>
     <section class="warehouse" aria-label="The warehouse">
       <Stage/>
       match game.current.phase {

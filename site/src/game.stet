@@ -3,6 +3,7 @@ import storage
 import widgets/toasts
 import ./rules/course { Course, Move }
 import ./scene/motion { Motion }
+import ./settings
 
 pub var motion = Motion()
 var first_course = Course(random_seed())
@@ -34,7 +35,7 @@ pub fn play(move: Move) {
 }
 
 pub fn pass_time(seconds: F64) {
-  @motion.advance(@current, seconds)
+  @motion.advance(@current, if settings.is_hurried { 2.5 * seconds } else { seconds })
   if @motion.has_made_up_her_mind() {
     play(:sniff)
     @motion.notice(@current)

@@ -1,0 +1,29 @@
+import widgets/dialog
+import ../rules/cues { Cue }
+import ../rules/mind { least_trust, letdown_cost, most_trust, treat_credit, wag_to_sit }
+import ./emblem { Emblem }
+
+pub view Help(on.close) {
+  <dialog.Dialog aria-label="How a beagle thinks" on.close={on.close()}>
+    <h2>"How a beagle thinks"</h2>
+    <p>"She's too short to see into a crate. She only has these cues, and five of them mean nothing."</p>
+    <ul class="cues">
+      for cue in Cue.all { <li><Emblem cue={cue}/>{cue.label}</li> }
+    </ul>
+    <ol>
+      <li>
+        <b>"Cues add up. "</b>
+        "She trusts each by {least_trust} to {most_trust}. Her wag at a crate is the total for the "
+        "cues that are there, and at {wag_to_sit} she sits."
+      </li>
+      <li><b>"A treat credits every cue on the crate, "</b>"by {treat_credit}."</li>
+      <li><b>"A sit with no treat weakens them all, "</b>"by {letdown_cost}."</li>
+      <li><b>"If she walks on, she learns nothing. "</b>"To cure a shortcut, you have to fool her with it."</li>
+    </ol>
+    <p>
+      "A speck of mold smells two thirds as strong as a rotten crate. Sealed mold has no smell at "
+      "all, so try it if you think that she's peeking."
+    </p>
+    <button class="primary" on.click={on.close()}>"Got it"</button>
+  </dialog.Dialog>
+}

@@ -1,0 +1,66 @@
+// The title, the calendar and the settings.
+import icons { Icon }
+import widgets/dialog
+import ../game
+import ../rules/course { Course }
+import ../rules/puppy { lesson_count }
+import ../settings
+import ./help { Help }
+
+action start_over() {
+  skip if running
+
+  is_sure = await dialog.confirm(
+    "Start over with a new puppy?",
+    detail: "{game.current.puppy.name} will go to a good home, and her logbook will be erased.",
+    accept: "Start over",
+    is_destructive: true,
+  )
+  if is_sure { game.adopt_puppy() }
+}
+
+pub view Masthead(course: Course) {
+  var shows_help = false
+
+  <header>
+    <h1>"What the Beagle Learned"</h1>
+    <Calendar course={course}/>
+    <div class="tools">
+      <button class="ghost" on.click={@shows_help = true}>
+        <Icon name={icons.brain}/>"How she thinks"
+      </button>
+      <button
+        class="ghost icon"
+        aria-label="Hurry her up"
+        data-tip="Hurry her up"
+        aria-pressed={settings.is_hurried}
+        on.click={settings.toggle_hurry()}
+      >
+        <Icon name={icons.fast_forward}/>
+      </button>
+      <button
+        class="ghost icon"
+        aria-label="New puppy"
+        data-tip="New puppy"
+        on.click={start_over()}
+      >
+        <Icon name={icons.rotate_ccw}/>
+      </button>
+    </div>
+  </header>
+  if @shows_help { <Help on.close={@shows_help = false}/> }
+  <dialog.ConfirmDialog/>
+}
+
+view Calendar(course: Course) {
+  live is_working = course.phase == :graduated or course.occasion() is some(:shift(_))
+  live today = if @is_working { lesson_count + 1 } else { course.day }
+
+  <ol class="calendar" aria-label="Calendar">
+    for day in 1..=lesson_count + 1 {
+      <li class.past={day < @today} aria-current={day == @today}>
+        if day > lesson_count { "Shift" } else { "{day}" }
+      </li>
+    }
+  </ol>
+}

@@ -1,0 +1,44 @@
+import test_tabs { css, wait }
+import ../players { headline, resume, saved_course }
+import ../rules/course { Course }
+import ../rules/trainers { drilled }
+
+with test_tabs
+
+test "the calendar marks the day, and then the shift" {
+  (days, today) = each((2, "3"), (9, "Shift"))
+  tab = resume(drilled(0, days))
+  expect tab.texts(css(".calendar [aria-current=true]")) == [today]
+  expect tab.count(css(".calendar .past")) == days
+}
+
+test "the help opens and closes" {
+  tab = resume(Course(0))
+  tab.click("How she thinks")
+  expect tab.has_text(css("dialog"), "A treat credits every cue on the crate, by 8.")
+  tab.click("Got it")
+  expect not tab.is_visible("Got it")
+}
+
+test "she gets there sooner when she's hurried" {
+  tab = resume(Course(0))
+  is_hurried = each(false, true)
+  if is_hurried { tab.click("Hurry her up") }
+  tab.click("Send her in")
+  wait(2s)
+  expect tab.is_visible("Give a treat") == is_hurried
+}
+
+test "starting over asks first, and stops a search that's under way" {
+  set_time_limit(120s)
+  tab = resume(Course(4))
+  tab.click("Send her in")
+  tab.click("New puppy")
+  tab.click("Cancel")
+  expect headline(tab) == "Pepper is on the case…"
+
+  tab.click("New puppy")
+  tab.click("Start over")
+  wait(3s)
+  expect headline(tab).starts_with("Meet ") and saved_course(tab).search.visits.is_empty()
+}
