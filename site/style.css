@@ -22,7 +22,7 @@ main {
   padding: 12px 16px 48px;
 }
 
-h1 { font-size: 1.5rem; font-weight: 700; color: #24504f }
+h1 { margin: 0; font-size: 1.5rem; font-weight: 700; color: #24504f }
 
 .warehouse {
   overflow: clip;
@@ -67,13 +67,37 @@ canvas { display: block; width: 100% }
 .note h2 { font: 700 1.1rem var(--font-heading); color: #24504f }
 .note p { font-size: .88rem; color: #5f5443 }
 
-.logbook :is(th, td) { padding: 5px 7px }
+.logbook :is(th, td) { padding: 5px 7px; background: var(--card) }
 .logbook th, .logbook th * { white-space: normal }
 .logbook td { white-space: nowrap }
 .wags { display: grid; grid-template-columns: repeat(6, 50px); gap: 3px }
 .wags > div { position: relative; display: grid; justify-items: center; align-content: end; padding: 3px 1px 1px; border-radius: 6px; font-size: .75rem }
 .wags .noticed { flex-wrap: wrap; justify-content: center; gap: 0; min-height: 15px }
 .wags .emblem { width: 15px; height: 15px }
-.logbook { --background: var(--card) }
 .logbook :is(th, td):first-child { text-align: left }
 .story + .logbook { grid-column: 1 / -1 }
+
+/* There's no room for seven columns here, so the crates' cards wrap. */
+@media (max-width: 1040px) {
+  .under-crates { grid-template-columns: repeat(3, minmax(0, 1fr)) }
+  .crate-number { display: block }
+  .figures { grid-column: 1 / -1; grid-template-columns: 1fr 1fr; column-gap: 24px }
+  .result { min-height: 120px }
+  .notes { grid-template-columns: minmax(0, 1fr) }
+}
+
+@media (max-width: 560px) {
+  main { padding-inline: 8px }
+  .note { padding-inline: 10px }
+  .wags { grid-template-columns: repeat(6, 40px); gap: 2px }
+  .wags .emblem { width: 12px }
+  .under-crates:has(select) { grid-template-columns: repeat(2, minmax(0, 1fr)) }
+}
+
+/* On a phone, the cards scroll between the picture and the prompt. */
+@media (max-width: 560px) and (min-height: 640px) {
+  html { scroll-padding-top: 280px }
+  select, .props button { scroll-margin-bottom: 220px }
+  .prompt { position: sticky; bottom: 0; box-shadow: 0 -1px var(--edge) }
+  canvas { position: sticky; top: 0; z-index: 1 }
+}

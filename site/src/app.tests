@@ -125,3 +125,10 @@ test "her shift adds up three pallets, and then there's another puppy to train" 
   expect headline(tab).starts_with("Meet ") and not headline(tab).contains("Hazel")
   expect tab.count(css(".wags")) == 0
 }
+
+test "the first screen and the last both fit a phone" {
+  tab = resume(drilled(0, each(0, 9)))
+  tab.resize(360, 740)
+  wait(1s)
+  expect not tab.overflows_horizontally(css("html"))
+}

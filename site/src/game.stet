@@ -2,10 +2,13 @@
 import storage
 import widgets/toasts
 import ./rules/course { Course, Move }
+import ./rules/crates { Place }
+import ./scene/floor_plan { crate_x }
 import ./scene/motion { Motion }
 import ./settings
 
 pub var motion = Motion()
+var latest_packed: Place? = none
 var first_course = Course(random_seed())
 
 live saved = storage.slot("course", @first_course)
@@ -25,7 +28,20 @@ pub fn adopt_puppy() {
   @motion = Motion()
 }
 
+pub fn center_of_attention() -> F64 {
+  if @current.phase == :planning and @latest_packed is some(place) {
+    crate_x(place)
+  } else {
+    @motion.x
+  }
+}
+
 pub fn play(move: Move) {
+  @latest_packed = match move {
+    :pack(place, _) | :toggle(place, _) => place
+    else => none
+  }
+
   @saved.change(it => it.play(move)) catch shortage {
     toasts.show(match shortage {
       :mold => "There isn't enough mold left. Take some out of another crate."

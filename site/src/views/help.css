@@ -1,3 +1,3 @@
 .cues { display: grid; grid-template-columns: repeat(auto-fill, minmax(7.5rem, 1fr)); gap: 8px; margin: 0; padding: 0; list-style: none }
 .cues li { display: flex; gap: 6px; align-items: center; margin: 0 }
-ol { display: grid; gap: 6px; margin: 0; padding-left: 1.3rem }
+ol { display: grid; gap: 6px; margin: 16px 0; padding-left: 1.3rem }

@@ -6,7 +6,9 @@ import ./emblem { Emblem }
 pub view Help(on.close) {
   <dialog.Dialog aria-label="How a beagle thinks" on.close={on.close()}>
     <h2>"How a beagle thinks"</h2>
-    <p>"She's too short to see into a crate. She only has these cues, and five of them mean nothing."</p>
+    <p>
+      "She's too short to see into a crate. She only has these cues, and five of them mean nothing."
+    </p>
     <ul class="cues">
       for cue in Cue.all { <li><Emblem cue={cue}/>{cue.label}</li> }
     </ul>
@@ -18,7 +20,10 @@ pub view Help(on.close) {
       </li>
       <li><b>"A treat credits every cue on the crate, "</b>"by {treat_credit}."</li>
       <li><b>"A sit with no treat weakens them all, "</b>"by {letdown_cost}."</li>
-      <li><b>"If she walks on, she learns nothing. "</b>"To cure a shortcut, you have to fool her with it."</li>
+      <li>
+        <b>"If she walks on, she learns nothing. "</b>
+        "To cure a shortcut, you have to fool her with it."
+      </li>
     </ol>
     <p>
       "A speck of mold smells two thirds as strong as a rotten crate. Sealed mold has no smell at "

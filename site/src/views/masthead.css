@@ -6,3 +6,9 @@ header { display: flex; flex-wrap: wrap; align-items: center; justify-content: s
 li { min-width: 26px; margin: 0; padding: 0 8px; border-radius: 13px; background: #eee3c8; color: #5f5443; font-size: .8rem; font-weight: 700; line-height: 26px; text-align: center }
 li.past { background: #24504f; color: #fff }
 li[aria-current=true] { background: var(--banana); color: #3b2a17; box-shadow: 0 0 0 2px #24504f }
+
+@media (max-width: 560px) {
+  header { gap: 4px }
+  h1 { font-size: 1rem }
+  .calendar { order: 1; flex-basis: 100%; justify-content: space-between }
+}

@@ -26,8 +26,8 @@ pub view Masthead(course: Course) {
     <h1>"What the Beagle Learned"</h1>
     <Calendar course={course}/>
     <div class="tools">
-      <button class="ghost" on.click={@shows_help = true}>
-        <Icon name={icons.brain}/>"How she thinks"
+      <button class="ghost" aria-label="How she thinks" on.click={@shows_help = true}>
+        <Icon name={icons.brain}/><span class="wide-only">"How she thinks"</span>
       </button>
       <button
         class="ghost icon"

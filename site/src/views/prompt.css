@@ -17,3 +17,10 @@ p { margin: 0; font-size: .98rem; line-height: 1.4; color: #4b4032 }
 button { min-height: 46px; padding-inline: 16px; font-size: 1rem; font-weight: 600 }
 button:not(.primary) { border: 1px solid #cdbb95; background: #fff }
 button:not(.primary):hover { border-color: #24504f }
+
+@media (max-width: 560px) {
+  .prompt { min-height: 170px; align-content: start; padding: 12px 14px }
+  h2 { font-size: 1.05rem }
+  p { font-size: .9rem }
+  .choices, button { flex-grow: 1 }
+}

@@ -1,30 +1,40 @@
-// The canvas.
+// The canvas, and the loop that keeps it moving.
 import browser
 import ../game
+import ../scene/camera { Camera }
 import ../scene/floor_plan
 import ../scene/pen { Pen }
 import ../scene/picture
 
-fn paint(canvas: HTMLCanvasElement) {
+var lens = Camera {}
+
+fn animate(canvas: HTMLCanvasElement) {
   pen = Pen { context: canvas.get_context("2d") else return }
   var last_frame = await Window.next_frame()
   loop {
     now = await Window.next_frame()
 
     // A hidden tab gets no frames, so a long gap counts as a short one.
-    game.pass_time(min(now - last_frame, 250.0) / 1000.0)
+    seconds = min(now - last_frame, 250.0) / 1000.0
     last_frame = now
+    game.pass_time(seconds)
+    @lens.follow(game.center_of_attention(), F64(canvas.client_width), seconds)
 
-    clock = if Window.matches_media("(prefers-reduced-motion: reduce)") {
-      0.0
-    } else {
-      now / 1000.0
-    }
-
-    sharpness = window.device_pixel_ratio.clamp(1.0, 2.0)
-    resize(canvas, floor_plan.width * sharpness, floor_plan.height * sharpness)
-    pen.at(0, 0, size: sharpness, () => picture.draw(pen, game.current, game.motion, clock))
+    is_calm = Window.matches_media("(prefers-reduced-motion: reduce)")
+    paint(canvas, pen, if is_calm { 0.0 } else { now / 1000.0 })
   }
+}
+
+fn paint(canvas: HTMLCanvasElement, pen: Pen, clock: F64) {
+  pixels = F64(canvas.client_width) * min(window.device_pixel_ratio, 2.0)
+  scale = pixels / @lens.width
+  resize(canvas, pixels, floor_plan.height * scale)
+  pen.at(
+    -@lens.left * scale,
+    0,
+    size: scale,
+    () => picture.draw(pen, game.current, game.motion, clock),
+  )
 }
 
 // Setting a canvas's size is slow, even if it doesn't change.
@@ -37,8 +47,10 @@ fn resize(canvas: HTMLCanvasElement, width: F64, height: F64) {
 
 pub view Stage() {
   <canvas
+    width="1260"
+    height="440"
     role="img"
-    aria-label="A row of six banana crates"
-    on.mount={await paint(element)}
+    aria-label="{game.current.puppy.name} the beagle, and a row of six banana crates"
+    on.mount={await animate(element)}
   ></canvas>
 }
