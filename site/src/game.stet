@@ -6,6 +6,7 @@ import ./rules/crates { Place }
 import ./scene/floor_plan { crate_x }
 import ./scene/motion { Motion }
 import ./settings
+import ./sound
 
 pub var motion = Motion()
 var latest_packed: Place? = none
@@ -42,6 +43,12 @@ pub fn play(move: Move) {
     else => none
   }
 
+  before = @current
+  apply(move)
+  if settings.has_sound and sound.for_change(before, @current) is some(noise) { sound.play(noise) }
+}
+
+fn apply(move: Move) {
   @saved.change(it => it.play(move)) catch shortage {
     toasts.show(match shortage {
       :mold => "There isn't enough mold left. Take some out of another crate."

@@ -40,6 +40,15 @@ pub view Masthead(course: Course) {
       </button>
       <button
         class="ghost icon"
+        aria-label="Mute"
+        data-tip="Mute"
+        aria-pressed={not settings.has_sound}
+        on.click={settings.toggle_sound()}
+      >
+        <Icon name={if settings.has_sound { icons.volume_2 } else { icons.volume_x }}/>
+      </button>
+      <button
+        class="ghost icon"
         aria-label="New puppy"
         data-tip="New puppy"
         on.click={start_over()}

@@ -42,3 +42,11 @@ test "starting over asks first, and stops a search that's under way" {
   wait(3s)
   expect headline(tab).starts_with("Meet ") and saved_course(tab).search.visits.is_empty()
 }
+
+test "muting is remembered" {
+  tab = resume(Course(0))
+  expect tab.attribute("Mute", "aria-pressed") == "false"
+  tab.click("Mute")
+  tab.reload()
+  expect tab.attribute("Mute", "aria-pressed") == "true"
+}
