@@ -132,3 +132,25 @@ test "the first screen and the last both fit a phone" {
   wait(1s)
   expect not tab.overflows_horizontally(css("html"))
 }
+
+test "a damaged save gives a new puppy" {
+  tab = resume(Course(0))
+  tab.store(:local, "course", `{"day": "soon"}`)
+  tab.reload()
+  expect headline(tab).starts_with("Meet ")
+}
+
+test "a lesson can be played when nothing can be saved" {
+  set_time_limit(120s)
+  tab = resume(Course(0))
+  tab.set_storage_full(true)
+  tab.click("Send her in")
+  click_when_shown(tab, "Give a treat")
+  click_when_shown(tab, "Give a treat")
+  wait_for(tab, "6 of 6 right.")
+}
+
+test "random clicks don't break the page" {
+  set_time_limit(240s)
+  resume(drilled(3, 1)).run_random_steps(40)
+}
