@@ -42,3 +42,13 @@ pub fn Layout.toggled(self, place: Place, prop: Prop) -> Layout {
   if props.has(prop) { props.retain(other => other != prop) } else { props.push(prop) }
   Layout.of(row)
 }
+
+// One step moldier, or back to fresh if there's no further step or no mold left for it.
+pub fn Layout.next_contents(self, place: Place) -> Contents {
+  if @spoons_left() == 0 { return :fresh }
+  match @row[place].contents {
+    :fresh => :speck
+    :speck => :rotten
+    :rotten | :sealed => :fresh
+  }
+}

@@ -45,12 +45,19 @@ fn resize(canvas: HTMLCanvasElement, width: F64, height: F64) {
   canvas.height = rows
 }
 
+fn repack_crate(event: PointerEvent) {
+  scale = @lens.width / event.width
+  place = floor_plan.crate_at(@lens.left + event.x * scale, event.y * scale) else return
+  game.play(:pack(place, game.current.layout.next_contents(place)))
+}
+
 pub view Stage() {
   <canvas
     width="1260"
     height="440"
     role="img"
     aria-label="{game.current.puppy.name} the beagle, and a row of six banana crates"
+    on.click={repack_crate(event)}
     on.mount={await animate(element)}
   ></canvas>
 }

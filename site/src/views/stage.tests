@@ -1,4 +1,4 @@
-import test_tabs { wait }
+import test_tabs { css, wait }
 import ../players { color_at, resume }
 import ../rules/course { Course, Move }
 import ../rules/trainers { after_first_lesson }
@@ -48,4 +48,19 @@ test "the inspector's crates are drawn in place of the trainer's, with their lid
   expect color_at(tab, crate_x(0), 244.0) == "#a9722f"
   wait(2s)
   expect color_at(tab, crate_x(0), 244.0) != "#a9722f"
+}
+
+test "a click on a crate makes it moldier while the mold lasts, and then fresh again" {
+  tab = resume(Course(4))
+  wait(1s)
+  scale = tab.bounding_box(css("canvas")).width / floor_plan.width
+  var seen = List<Text>()
+  for place in [1, 1, 2, 1] {
+    tab.point_at(css("canvas"), crate_x(place) * scale, 290.0 * scale)
+    tab.pointer_down()
+    tab.pointer_up()
+    seen.push(tab.value("Contents of crate {place + 1}"))
+  }
+
+  expect seen == ["speck", "rotten", "fresh", "fresh"]
 }
