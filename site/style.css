@@ -4,8 +4,8 @@
 
 :root {
   color-scheme: light;
-  --background: #fbf4e2;
-  --card: #fffdf6;
+  --background: light-dark(#fbf4e2, #1c1a16);
+  --card: light-dark(#fffdf6, #26231d);
   --edge: #e4d6b8;
   --banana: #f7cd3c;
   --radius: 10px;
@@ -51,6 +51,8 @@ canvas { display: block; width: 100% }
 .result small { font-size: .78rem; color: #4b4032 }
 .outcome { padding: 1px 10px; border-radius: 99px }
 .noticed { display: flex; gap: 2px; min-height: 22px; align-items: center }
+
+.noticed.faint .emblem:first-child { scale: .65 }
 
 .shift-score { display: grid; grid-template-columns: repeat(4, 1fr); gap: 0; margin: 0; text-align: center }
 .shift-score div { display: flex; flex-direction: column-reverse; justify-content: start; padding: 12px 4px }

@@ -21,7 +21,7 @@ test "a lesson shows what she did at each crate, and counts it once" {
   expect tab.has_text(css(".prompt"), "A treat will credit the smell of mold and blue tape.")
   tab.click("Give a treat")
   wait_for(tab, "Mabel sits at crate 2, but it's fresh.")
-  expect score(tab) == "1 0 1 0"
+  expect score(tab) == "1 0 1 0" and tab.is_focused("No treat")
   tab.click("No treat")
   click_when_shown(tab, "No treat")
 
@@ -37,6 +37,7 @@ test "a lesson shows what she did at each crate, and counts it once" {
     "Wag 0, walked on",
     "Wag 10, walked on",
   ]
+  expect tab.attribute(css(".result .faint"), "aria-label") == "She noticed a faint whiff of mold"
   expect tab.has_text(css(".prompt"), "She walked past mold")
 }
 

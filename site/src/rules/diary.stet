@@ -23,3 +23,12 @@ pub fn shift_tally(entries: [Entry]) -> Tally {
   pallets = entries.filter(entry => entry.occasion is :shift(_))
   Tally(pallets.flat_map(entry => entry.search.visits))
 }
+
+// The shortcut that the latest inspection tested.
+pub fn exposed(entries: [Entry]) -> Shortcut? {
+  for entry in reverse entries {
+    if entry.occasion is :inspection(suspect, _) { return suspect }
+  }
+
+  none
+}

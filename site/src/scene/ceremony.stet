@@ -22,7 +22,7 @@ fn draw_confetti(pen: Pen, clock: F64) {
   for index in 0..70 {
     offset = F64(index)
     falls = clock * (0.1 + 0.012 * F64(index % 7)) + offset * 0.37
-    x = F64(index * 211 % 1260) + 14.0 * (clock * 2.0 + offset).sin()
+    x = F64(index * 487 % 1260) + 14.0 * (clock * 2.0 + offset).sin()
     pen.at(x, height * (falls - falls.floor()), turn: clock * 3.0 + offset, () => {
       pen.box(emblems.color(Cue.all[index % Cue.all.size]), -6, -3, 12, 6)
     })

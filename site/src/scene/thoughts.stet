@@ -66,7 +66,13 @@ fn draw_bubble(pen: Pen, place: Int, clues: Clues, reward: Reward?) {
     if cues.is_empty() { pen.write("#6f6250", "just bananas", 0, 0, 17) }
     for index, cue in cues {
       x = spacing * F64(index) + 41.0 - half
-      emblems.draw(pen, cue, x, 0, size: 1.2)
+      emblems.draw(
+        pen,
+        cue,
+        x,
+        0,
+        size: if cue == :mold and clues.smell == :faint { 0.75 } else { 1.2 },
+      )
       if reward == :treat { pen.line("#2e8b3d", 3.5, "M{x + 29.0} 9V-9m-5 6 5-6 5 6") }
       if reward == :nothing { pen.line("#c0392b", 3.5, "M{x + 29.0}-9V9m-5-6 5 6 5-6") }
     }

@@ -32,8 +32,11 @@ view Choices(course: Course) {
       <Choice move={:send_in} is_main={true}><Icon name={icons.paw_print}/>"Send her in"</Choice>
     }
     :searching(_) => if course.is_begging() {
-      <Choice move={:answer(:nothing)}>"No treat"</Choice>
-      <Choice move={:answer(:treat)} is_main={true}><Icon name={icons.bone}/>"Give a treat"</Choice>
+      is_find = course.search.visits.last()?.is_moldy == true
+      <Choice move={:answer(:nothing)} is_main={not is_find}>"No treat"</Choice>
+      <Choice move={:answer(:treat)} is_main={is_find}>
+        <Icon name={icons.bone}/>"Give a treat"
+      </Choice>
     }
     :knock => for cue in shortcuts {
       <Choice move={:guess(cue)}><Emblem cue={cue}/>{cue.label}</Choice>

@@ -42,7 +42,13 @@ view Score(tally: Tally) {
 pub view Noticed(visit: Visit) {
   live words = "She noticed {narration.listed(visit.clues)}"
 
-  <span class="noticed" role="img" aria-label={@words} data-tip={@words}>
+  <span
+    class="noticed"
+    class.faint={visit.clues.smell == :faint}
+    role="img"
+    aria-label={@words}
+    data-tip={@words}
+  >
     for cue in visit.clues.cues() { <Emblem cue={cue}/> }
   </span>
 }

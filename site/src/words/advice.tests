@@ -19,3 +19,8 @@ test "the advice fits what happened" {
   expect advice_for(:rotten, :treat).starts_with("What a nose!")
   expect advice_for(:rotten, :treat, place: 0).starts_with("Mold got all the credit")
 }
+
+test "nobody is told to put the last place on several crates" {
+  expect before_lesson(2, :last).starts_with("Keep the last crate fresh")
+  expect before_lesson(2, :tape).contains("Put it on fresh crates too")
+}

@@ -1,7 +1,8 @@
 // What the page says at each point in the course.
 import ../rules/course { Course }
 import ../rules/cues { Clues }
-import ../rules/diary { shift_tally }
+import ../rules/diary { exposed, shift_tally }
+import ../rules/mind { wag_to_sit }
 import ../rules/puppy { guard_biscuits, lesson_count }
 import ../rules/shift { grade, pallet_count }
 import ../rules/tally { Tally }
@@ -67,17 +68,11 @@ fn morning(course: Course) -> Line {
         + "crate. It had one of your props, but he forgets which. Lay out a row that will tell you.",
     }
   } else {
-    Line { title: "Day {course.day} of {lesson_count}. Lay out a lesson.", detail: tip(course.day) }
+    Line {
+      title: "Day {course.day} of {lesson_count}. Lay out a lesson.",
+      detail: advice.before_lesson(course.day, exposed(course.diary)),
+    }
   }
-}
-
-table tip(day: Int) -> Str {
-  2    => "Keep her shortcut on the mold for now, so that she sits there. Put it on fresh crates too, where it earns her nothing."
-  3    => "Will she sit for a rotten crate with nothing else on it? Once she does, mold gets all the credit."
-  5    => "Real mold is often just a speck, which smells two thirds as strong. She needs to trust mold by 90 to find one unaided."
-  6    => "Weak shortcuts add up. Stack two or three on a fresh crate, and see whether she falls for it."
-  8    => "Crates come off the truck taped, wet and stickered, often all at once. Is she ready for that?"
-  else => "This is her last lesson. The truck comes tonight."
 }
 
 fn during_lesson(course: Course) -> Line {
@@ -92,7 +87,7 @@ fn during_lesson(course: Course) -> Line {
 
   Line {
     title: "{name} is on the case…",
-    detail: "Each cue that she notices adds to her wag. If it reaches 60, she sits.",
+    detail: "Each cue that she notices adds to her wag. If it reaches {wag_to_sit}, she sits.",
   }
 }
 
@@ -101,7 +96,10 @@ fn score(tally: Tally) -> Text {
 }
 
 pub fn listed(clues: Clues) -> Text {
-  var phrases = clues.cues().map(cue => cue.phrase)
+  var phrases = clues.cues().map(cue => {
+    if cue == :mold and clues.smell == :faint { "a faint whiff of mold" } else { cue.phrase }
+  })
+
   final = phrases.pop() else return "nothing but bananas"
   if phrases.is_empty() { final } else { "{phrases.join(", ")} and {final}" }
 }
