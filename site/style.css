@@ -45,7 +45,7 @@ canvas { display: block; width: 100% }
 .figures div { display: flex; justify-content: space-between; gap: 6px }
 .figures dd { margin: 0; font-weight: 700 }
 
-.toasts { --toasts-inset: 1rem 1rem auto auto }
+.toasts { --toasts-inset: 4.5rem 1rem auto auto }
 
 .result { display: grid; gap: 4px; place-content: center; justify-items: center; text-align: center; font-size: .85rem }
 .result small { font-size: .78rem; color: #4b4032 }

@@ -43,12 +43,11 @@ pub fn Layout.toggled(self, place: Place, prop: Prop) -> Layout {
   Layout.of(row)
 }
 
-// One step moldier, or back to fresh if there's no further step or no mold left for it.
+// One step moldier, or back to fresh if a moldy crate can't get any worse.
 pub fn Layout.next_contents(self, place: Place) -> Contents {
-  if @spoons_left() == 0 { return :fresh }
   match @row[place].contents {
     :fresh => :speck
-    :speck => :rotten
-    :rotten | :sealed => :fresh
+    :speck if @spoons_left() > 0 => :rotten
+    :speck | :rotten | :sealed => :fresh
   }
 }

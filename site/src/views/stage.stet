@@ -51,12 +51,12 @@ fn repack_crate(event: PointerEvent) {
   game.play(:pack(place, game.current.layout.next_contents(place)))
 }
 
+// The cards under the canvas say what it shows, and can do all that a click on it does.
 pub view Stage() {
   <canvas
     width="1260"
     height="440"
-    role="img"
-    aria-label="{game.current.puppy.name} the beagle, and a row of six banana crates"
+    role="presentation"
     on.click={repack_crate(event)}
     on.mount={await animate(element)}
   ></canvas>

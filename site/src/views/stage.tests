@@ -63,4 +63,5 @@ test "a click on a crate makes it moldier while the mold lasts, and then fresh a
   }
 
   expect seen == ["speck", "rotten", "fresh", "fresh"]
+  expect tab.is_visible("There isn't enough mold left. Take some out of another crate.")
 }
