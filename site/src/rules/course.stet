@@ -75,10 +75,19 @@ pub fn Course.next_wag(self) -> Int? { @mind.wag(try @next_clues()) }
 pub fn Course.play(edit self, move: Move) {
   claim if fails { identical(self, old self) }
 
-  // She learns from an answer to a sit, or overnight from the guard, and from nothing else.
+  // She learns from an answer to a sit in a lesson, or overnight, and from nothing else.
   claim identical(@mind, old @mind)
-    or (move is :answer(_) and old @is_begging())
-    or @day != old @day
+    or (move is :answer(_) and old @phase == :searching(:lesson) and old @search.has_open_sit())
+    or (@day != old @day and @phase == :planning)
+
+  // Whether she sits is decided by her mind, from the clues of the crate that she has reached.
+  claim if move == :sniff
+      and old @phase is :searching(_)
+      and not old @is_begging()
+      and old @search.next_place() is some(place) {
+    @search.visits.size == place + 1
+      and @search.visits[place].sat == @mind.sits(@search.row[place].clues(place))
+  }
 
   // A treat raises her trust in every cue at that crate, unless it's already complete.
   claim if move == :answer(:treat)
