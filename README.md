@@ -34,7 +34,7 @@ These are claims in site/src/rules.
 - The wag's arithmetic, that withholding a treat weakens the right cues, and what the guard teaches.
 - The timetable, the shift's total and the grades.
 - That the game can be won. A trainer who can see her trust gets a perfect shift from five puppies, one with each habit. Repeating the first day's row never gets her hired.
-- What the page shows: the words, figures, logbook, bars and chart, and a few pixels of the tape, lids, meters and thought bubble. Also reloads, two tabs, double clicks, full storage, a damaged save and a phone's width.
+- What the page shows: the words, figures, logbook, bars and chart, and a few pixels of the props, fruit, lids, meters and thought bubble. Also reloads, two tabs, double clicks, full storage, a damaged save and a phone's width.
 
 The rest of the artwork was checked by eye. Which sound goes with which move is tested, but nobody has listened to them.
 

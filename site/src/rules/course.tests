@@ -74,3 +74,8 @@ test "with well-designed lessons, a puppy with any habit can be perfect" {
   course = coached(u32(each(0..5)), 9)
   expect diary.shift_tally(course.diary) == Tally { finds: 7, correct_passes: 11 }
 }
+
+test "she's graded only at the end, and on all three pallets" {
+  expect drilled(2, 8).grade() is none
+  expect drilled(2, 9).grade() == :office_dog
+}

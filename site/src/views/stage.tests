@@ -1,4 +1,4 @@
-import test_tabs { css, wait }
+import test_tabs { BrowserTab, css, wait }
 import ../players { color_at, resume }
 import ../rules/course { Course, Move }
 import ../rules/trainers { after_first_lesson }
@@ -9,9 +9,7 @@ with test_tabs
 test "the tape is drawn on the crates that have it" {
   tab = resume(Course(0))
   wait(1s)
-  expect [0, 1, 2, 3, 4, 5].filter(
-    place => color_at(tab, crate_x(place) + 30.0, 285.0) == "#2563d9"
-  ) == [1, 4]
+  expect crates_showing(tab, "#2563d9", 30.0, 285.0) == [1, 4]
 }
 
 test "each meter is as long as her wag, and turns yellow if she sat" {
@@ -64,4 +62,24 @@ test "a click on a crate makes it moldier while the mold lasts, and then fresh a
 
   expect seen == ["speck", "rotten", "fresh", "fresh"]
   expect tab.is_visible("There isn't enough mold left. Take some out of another crate.")
+}
+
+// The places of the crates that have this color, at a point that's measured from their middles.
+fn crates_showing(tab: BrowserTab, color: Str, x: F64, y: F64) -> List<Int> {
+  [0, 1, 2, 3, 4, 5].filter(place => color_at(tab, crate_x(place) + x, y) == color)
+}
+
+test "the other props and the rotten fruit are drawn where they were packed" {
+  set_time_limit(120s)
+  var course = Course(0)
+  moves: List<Move> = [
+    :clear, :toggle(0, :sticker), :toggle(2, :puddle), :toggle(3, :sandwich), :pack(4, :rotten),
+  ]
+  for move in moves { course.play(move) }
+  tab = resume(course)
+  wait(1s)
+  expect crates_showing(tab, "#dc3b3b", 36.0, 321.0) == [0]
+  expect crates_showing(tab, "#2bb0c4", -10.0, 342.0) == [2]
+  expect crates_showing(tab, "#f8dfa8", 52.0, 227.0) == [3]
+  expect crates_showing(tab, "#ffd83d", 14.0, 222.0) == [0, 1, 2, 3, 5]
 }
