@@ -7,7 +7,7 @@ import ./inspection
 import ./layout { Layout }
 import ./mind { Mind }
 import ./puppy { Puppy, lesson_count }
-import ./search { Search }
+import ./search { Search, continues }
 import ./shift { Grade }
 import ./tally { Reward }
 
@@ -38,6 +38,25 @@ pub type Course {
   claim if @phase is :searching(:inspection(suspect, _)) {
     inspection.tests(@search.row, suspect)
       and every cue in Cue.all { cue == :mold or @mind.trust(cue) <= @mind.trust(suspect) }
+  }
+  // No outcome is rewritten once it's counted, and no row is swapped while she's searching it.
+  claim every pub method {
+    if old @phase is not :searching(_) and @phase is :searching(_) {
+      @search.visits.is_empty()
+    } else {
+      continues(@search, old @search)
+    }
+  }
+  // A row goes into the diary once, when all six of its crates have been searched.
+  claim every pub method {
+    if old @phase is :searching(_) and @phase is not :searching(_) {
+      @diary.size == old @diary.size + 1
+        and @diary[..@diary.size - 1] == old @diary
+        and @diary[@diary.size - 1].search == @search
+        and @search.visits.size == 6
+    } else {
+      identical(@diary, old @diary)
+    }
   }
 
 pub Course is Json
@@ -100,16 +119,6 @@ pub fn Course.play(edit self, move: Move) {
         @mind.trust(cue) == old @mind.trust(cue)
       }
     }
-  }
-
-  // A row goes into the diary once, when all six of its crates have been searched.
-  claim if old @phase is :searching(_) and @phase is not :searching(_) {
-    @diary.size == old @diary.size + 1
-      and @diary[..@diary.size - 1] == old @diary
-      and @diary[@diary.size - 1].search == @search
-      and @search.visits.size == 6
-  } else {
-    identical(@diary, old @diary)
   }
 
   match (@phase, move) {

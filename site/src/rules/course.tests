@@ -79,3 +79,15 @@ test "she's graded only at the end, and on all three pallets" {
   expect drilled(2, 8).grade() is none
   expect drilled(2, 9).grade() == :office_dog
 }
+
+test "a find that gets no treat is still a find, and she doubts the mold with the rest" {
+  var course = begging_puppy()
+  course.play(:answer(:treat))
+  for _ in 0..3 { course.play(:sniff) }
+  expect (course.mind.trust(:mold), course.mind.trust(:tape)) == (18, 68)
+
+  course.play(:answer(:nothing))
+  expect (course.mind.trust(:mold), course.mind.trust(:tape)) == (10, 56)
+  course.play(:sniff)
+  expect course.diary[0].search.tally() == Tally { finds: 2, correct_passes: 4 }
+}

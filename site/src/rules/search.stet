@@ -11,8 +11,19 @@ pub type Search { pub readonly row: Row, pub readonly visits: List<Visit> }
     @visits[place].is_moldy == @row[place].contents.is_moldy
       and @visits[place].clues == @row[place].clues(place)
   }
+  claim every method { continues(self, old self) }
 
 pub Search is Json
+
+// What has been counted stays as it was. All that a visit can gain is its first answer.
+pub spec fn continues(now: Search, earlier: Search) -> Bool {
+  identical(now.row, earlier.row)
+    and now.visits.size >= earlier.visits.size
+    and every place in 0..earlier.visits.size {
+      (visit, was) = (now.visits[place], earlier.visits[place])
+      identical(visit, was) or identical(Visit { ..visit, reward: none }, was)
+    }
+}
 
 pub fn Search.new(take row: Row) -> Search { Search { row, visits: [] } }
 
