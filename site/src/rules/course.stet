@@ -6,10 +6,10 @@ import ./diary { Entry, Occasion, shift_tally }
 import ./inspection
 import ./layout { Layout }
 import ./mind { Mind }
-import ./puppy { Puppy, lesson_count }
-import ./search { Search, continues }
+import ./puppy { Puppy, is_spoiled, lesson_count }
+import ./search { Search, continues, has_learned }
 import ./shift { Grade }
-import ./tally { Reward }
+import ./tally { Reward, Visit }
 
 // In `knock`, the inspector is at the door and waiting for the trainer's guess.
 pub type Phase = planning | searching(Occasion) | reviewing(Occasion) | knock | graduated
@@ -39,6 +39,7 @@ pub type Course {
     inspection.tests(@search.row, suspect)
       and every cue in Cue.all { cue == :mold or @mind.trust(cue) <= @mind.trust(suspect) }
   }
+  claim every pub method { identical(@puppy, old @puppy) }
   // No outcome is rewritten once it's counted, and no row is swapped while she's searching it.
   claim every pub method {
     if old @phase is not :searching(_) and @phase is :searching(_) {
@@ -94,10 +95,22 @@ pub fn Course.next_wag(self) -> Int? { @mind.wag(try @next_clues()) }
 pub fn Course.play(edit self, move: Move) {
   claim if fails { identical(self, old self) }
 
-  // She learns from an answer to a sit in a lesson, or overnight, and from nothing else.
-  claim identical(@mind, old @mind)
-    or (move is :answer(_) and old @phase == :searching(:lesson) and old @search.has_open_sit())
-    or (@day != old @day and @phase == :planning)
+  // She learns from an answer to a sit in a lesson, or from the night guard, and from nothing else.
+  claim if move is :answer(reward)
+      and old @phase == :searching(:lesson)
+      and old @search.visits.last() is some(visit)
+      and visit.sat
+      and visit.reward is none {
+    has_learned(@mind, old @mind, visit.clues, reward)
+      and @search.visits.size == old @search.visits.size
+      and @search.visits.last() == Visit { ..visit, reward }
+  } else if @day != old @day
+      and @phase == :planning
+      and @puppy.mishap_before(@day) is some(mishap) {
+    is_spoiled(@mind, old @mind, mishap.prop)
+  } else {
+    identical(@mind, old @mind)
+  }
 
   // Whether she sits is decided by her mind, from the clues of the crate that she has reached.
   claim if move == :sniff

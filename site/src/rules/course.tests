@@ -57,6 +57,11 @@ test "the guard spoils her on the night before the fourth lesson" {
   expect course.mind.trust(prop) == course.diary[3].mind.trust(prop) + 56
 }
 
+test "a night without the guard leaves her mind as it was" {
+  course = drilled(0, each(1, 2, 4, 5, 7, 8))
+  expect course.phase == :planning and course.mind == course.diary.last()?.mind
+}
+
 test "a course has nine lessons, three inspections and three pallets" (seed: u32) {
   course = drilled(seed, 9)
   expect course.phase == :graduated and course.diary.size == 15

@@ -2,7 +2,7 @@
 import json { Json }
 import random
 import ./crates { Crate, Row }
-import ./cues { Clues, Prop, Shortcut, props, shortcuts }
+import ./cues { Clues, Cue, Prop, Shortcut, props, shortcuts }
 import ./layout { Layout }
 import ./mind { Mind, wag_to_sit }
 
@@ -71,10 +71,25 @@ fn fresh(take dressing: List<Prop>) -> Crate { Crate { props: dressing } }
 fn rotten(take dressing: List<Prop>) -> Crate { Crate { contents: :rotten, props: dressing } }
 
 pub fn Puppy.mishap_before(self, day: Int) -> Mishap? {
+  claim match result {
+    some(mishap) => mishap.day == day and @mishaps.has(mishap)
+    none => every mishap in @mishaps { mishap.day != day }
+  }
+
   @mishaps.first_where(mishap => mishap.day == day)
+}
+
+// The guard's visit adds 56 to her trust in one prop, up to 100, and leaves the other cues alone.
+pub spec fn is_spoiled(now: Mind, earlier: Mind, prop: Prop) -> Bool {
+  every cue: Cue {
+    now.trust(cue)
+      == if cue == prop { min(earlier.trust(cue) + 56, 100) } else { earlier.trust(cue) }
+  }
 }
 
 // She learns from the guard's biscuits just as she does from a trainer's treats.
 pub fn Mishap.spoil(self, edit mind: Mind) {
+  claim is_spoiled(mind, old mind, @prop)
+
   for _ in 0..guard_biscuits { mind.credit(Clues { props: [@prop] }) }
 }

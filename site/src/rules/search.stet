@@ -1,6 +1,7 @@
 // One walk along a row of crates, from left to right.
 import json { Json }
 import ./crates { Place, Row, row_size }
+import ./cues { Clues, Cue }
 import ./mind { Mind }
 import ./tally { Reward, Tally, Visit }
 
@@ -53,9 +54,25 @@ pub fn Search.has_open_sit(self) -> Bool {
   @visits.last() is some(visit) and visit.sat and visit.reward is none
 }
 
+// A treat adds 8 to every cue at the crate, up to 100. No treat takes 12 from each, down to 10.
+// What's really in the crate makes no difference.
+pub spec fn has_learned(now: Mind, earlier: Mind, clues: Clues, reward: Reward) -> Bool {
+  every cue: Cue {
+    now.trust(cue) == match (clues.has(cue), reward) {
+      (false, _) => earlier.trust(cue)
+      (true, :treat) => min(earlier.trust(cue) + 8, 100)
+      (true, :nothing) => max(earlier.trust(cue) - 12, 10)
+    }
+  }
+}
+
 pub fn Search.answer_sit(edit self, reward: Reward, edit mind: Mind) {
   proved require @has_open_sit()
   claim not @has_open_sit()
+  claim @visits.size == old @visits.size
+  claim @visits.last() is some(answered)
+    and answered.reward == reward
+    and has_learned(mind, old mind, answered.clues, reward)
 
   edit visit = @visits[@visits.size - 1]
   visit.reward = reward
