@@ -112,13 +112,18 @@ pub fn Course.play(edit self, move: Move) {
     identical(@mind, old @mind)
   }
 
-  // Whether she sits is decided by her mind, from the clues of the crate that she has reached.
+  // Her wag, and whether she sits, are decided by her mind, from the clues of the crate that she
+  // has reached. The visit is judged by what's really in the crate.
   claim if move == :sniff
       and old @phase is :searching(_)
       and not old @is_begging()
       and old @search.next_place() is some(place) {
     @search.visits.size == place + 1
       and @search.visits[place].sat == @mind.sits(@search.row[place].clues(place))
+      and @search.visits[place].wag == @mind.wag(@search.row[place].clues(place))
+      and @search.visits[place].wag == old @next_wag()
+      and @search.visits[place].is_moldy == (@search.row[place].contents != :fresh)
+      and @search.visits[place].reward is none
   }
 
   // A treat raises her trust in every cue at that crate, unless it's already complete.

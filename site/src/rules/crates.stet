@@ -25,6 +25,9 @@ pub Crate is Json
 pub fn Crate.clues(self, place: Place) -> Clues {
   claim result.props == @props and result.is_last == (place == 5)
   claim result.has(:mold) == (@contents is :speck | :rotten)
+  claim (result.smell == :faint) == (@contents == :speck)
+  claim result.has(:last) == (place == 5)
+  claim every prop: Prop { result.has(prop) == @props.has(prop) }
 
   Clues { smell: @contents.smell, props: @props, is_last: place == row_size - 1 }
 }

@@ -19,7 +19,17 @@ pub Mind is Json
 pub fn Mind.trust(self, cue: Cue) -> Trust { @levels[Int(cue)] }
 
 // How keen she is on a crate: her trust in each cue that's there, added up.
-pub fn Mind.wag(self, clues: Clues) -> Int { Cue.all.sum(cue => @pull(clues, cue)) }
+pub fn Mind.wag(self, clues: Clues) -> Int {
+  spec for_mold = match clues.smell {
+    :absent => 0
+    :faint => @trust(:mold) * 2 / 3
+    :strong => @trust(:mold)
+  }
+
+  claim result == for_mold + shortcuts.sum(cue => if clues.has(cue) { @trust(cue) } else { 0 })
+
+  Cue.all.sum(cue => @pull(clues, cue))
+}
 
 fn Mind.pull(self, clues: Clues, cue: Cue) -> Int {
   if not clues.has(cue) { return 0 }

@@ -12,6 +12,8 @@ pub type Search { pub readonly row: Row, pub readonly visits: List<Visit> }
     @visits[place].is_moldy == @row[place].contents.is_moldy
       and @visits[place].clues == @row[place].clues(place)
   }
+  // The wag that the trainer reads always explains whether she sat.
+  claim every visit in @visits { 0 <= visit.wag <= 600 and visit.sat == (visit.wag >= 60) }
   claim every method { continues(self, old self) }
 
 pub Search is Json
@@ -39,6 +41,7 @@ pub fn Search.sniff(edit self, mind: Mind) {
     @visits.size == place + 1
       and @visits[..place] == old @visits
       and @visits[place].sat == mind.sits(@row[place].clues(place))
+      and @visits[place].wag == mind.wag(@row[place].clues(place))
   } else {
     identical(self, old self)
   }

@@ -36,3 +36,11 @@ test "an answer teaches her about the crate that she's sitting at" {
   if search.has_open_sit() { search.answer_sit(:nothing, edit mind) }
   expect mind.levels == [68, 58, 10, 18, 10, 10]
 }
+
+test "a saved visit whose wag doesn't explain the sit can't be read" {
+  var search = Search(mixed_row())
+  search.sniff(tape_lover)
+  (wag, is_read) = each((60, true), (59, false), (601, false))
+  text = json.encode(search).replace(`"wag":70`, `"wag":` + "{wag}")
+  expect (json.try_decode<Search>(text) is not none) == is_read
+}
