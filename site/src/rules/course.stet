@@ -139,6 +139,11 @@ pub fn Course.play(edit self, move: Move) {
     }
   }
 
+  // Whatever the trainer guesses, the inspector goes by her mind.
+  claim if old @phase == :knock and move is :guess(guess) {
+    @phase == :searching(:inspection(@mind.favorite_shortcut(), guess))
+  }
+
   match (@phase, move) {
     (:planning, :pack(place, contents)) => @layout = @layout.packed(place, contents)
     (:planning, :toggle(place, prop)) => @layout = @layout.toggled(place, prop)

@@ -5,7 +5,7 @@ import ./mind { Mind }
 
 // A row tests a cue if following that cue, and no other shortcut, would lead her astray. The cue is
 // on fresh fruit and never on mold, there's mold to find, and no other prop is out. Some crate has
-// to come last, so that one cue can't be left out.
+// to come last, so that one cue can't be left out. It gets a bare crate of fresh fruit to itself.
 pub spec fn tests(row: Row, suspect: Cue) -> Bool {
   has_bait = any place in 0..row_size { row[place].clues(place).has(suspect) }
   has_mold = any place in 0..row_size { row[place].contents == :rotten }
@@ -17,7 +17,18 @@ pub spec fn tests(row: Row, suspect: Cue) -> Bool {
     every prop in crate.props { prop == suspect }
   }
 
-  has_bait and has_mold and is_bait_fresh and has_no_other_prop
+  is_unsealed = every crate in row { crate.contents != :sealed }
+  ends_bare = row[row_size - 1].contents == :fresh and row[row_size - 1].props.is_empty()
+  has_bait and has_mold and is_bait_fresh and has_no_other_prop and is_unsealed and ends_bare
+}
+
+// The inspector blames a false alarm on the tested cue. So a dog who would sit for that cue alone
+// must never get away with it, and no other dog may be caught.
+pub proof fn catches_just_the_guilty(mind: Mind, row: Row) {
+  require tests(row, mind.favorite_shortcut())
+  claim (mind.trust(mind.favorite_shortcut()) >= 60) == any place in 0..row_size {
+    row[place].contents == :fresh and mind.sits(row[place].clues(place))
+  }
 }
 
 // `variation` only changes the order of the crates.

@@ -77,6 +77,9 @@ fn Mind.adjust(edit self, clues: Clues, change: Int) {
 // The misleading cue that she trusts most. A tie goes to the one that's listed first.
 pub fn Mind.favorite_shortcut(self) -> Shortcut {
   claim every cue: Cue { cue == :mold or @trust(cue) <= @trust(result) }
+  claim every cue: Shortcut {
+    if @trust(cue) == @trust(result) { Int(result) <= Int(cue) }
+  }
 
   var favorite: Shortcut = :tape
   for cue in shortcuts {
