@@ -1,7 +1,7 @@
 // The whole game: nine lessons, three surprise inspections, and a shift.
 import json { Json }
-import ./crates { Contents, Place, Row }
-import ./cues { Clues, Cue, Prop, Shortcut }
+import ./crates { Contents, Crate, Place, Row, row_size }
+import ./cues { Clues, Cue, Prop, Shortcut, props }
 import ./diary { Entry, Occasion, shift_tally }
 import ./inspection
 import ./layout { Layout }
@@ -93,7 +93,9 @@ pub fn Course.next_wag(self) -> Int? { @mind.wag(try @next_clues()) }
 
 // A move that doesn't belong to the phase, such as a second click on a button, does nothing.
 pub fn Course.play(edit self, move: Move) {
-  claim if fails { identical(self, old self) }
+  claim if fails {
+    identical(self, old self) and move is :pack(_, _) | :toggle(_, _)
+  }
 
   // She learns from an answer to a sit in a lesson, or from the night guard, and from nothing else.
   claim if move is :answer(reward)
@@ -137,6 +139,11 @@ pub fn Course.play(edit self, move: Move) {
         @mind.trust(cue) == old @mind.trust(cue)
       }
     }
+  }
+
+  // The row that she's sent along is the one that the trainer laid out.
+  claim if old @phase == :planning and move == :send_in {
+    @phase == :searching(:lesson) and @search.row == old @layout.row
   }
 
   // Whatever the trainer guesses, the inspector goes by her mind.
@@ -204,4 +211,30 @@ fn Course.sleep(edit self) {
   @phase = :planning
   @day += 1
   if @puppy.mishap_before(@day) is some(mishap) { mishap.spoil(edit @mind) }
+}
+
+// She can't be trained into a corner. On any morning, whatever she has learned, the day's supplies
+// are enough for these moves, and she ends up sitting beside mold. This is only here to be proved.
+pub fn can_always_earn_a_treat(take course: Course) -> Bool {
+  require course.phase == :planning
+  claim succeeds and result
+
+  course.play(:clear)
+  course.play(:pack(5, :rotten))
+  course.play(:toggle(5, :tape))
+  course.play(:toggle(5, :sandwich))
+  course.play(:toggle(5, :puddle))
+  course.play(:toggle(5, :sticker))
+  course.play(:send_in)
+  spec row = course.search.row
+  prove every place in 0..5 { row[place] == Crate {} }
+  prove row[5].contents == :rotten and row[5].props == props
+  for place in 0..row_size {
+    invariant course.phase == :searching(:lesson) and course.search.row == row
+    invariant course.search.visits.size == place and course.is_begging() == (place == row_size)
+
+    course.play(:sniff)
+  }
+
+  course.is_begging() and course.search.visits.last()?.clues.has(:mold) == true
 }
