@@ -141,6 +141,23 @@ test "a damaged save gives a new puppy" {
   expect headline(tab).starts_with("Meet ")
 }
 
+test "a save that can be decoded, but that no game could reach, gives a new puppy" {
+  (sound, damaged) = each(
+    (`"phase":"planning"`, `"phase":{"reviewing":{"inspection":["tape","tape"]}}`),
+    (`"phase":"planning"`, `"phase":"graduated"`),
+    (`"day":1,`, `"day":40,`),
+  )
+  tab = resume(Course(0))
+  text = tab.stored(:local, "course") else ""
+  expect text.contains(sound)
+  tab.store(:local, "course", text.replace(sound, damaged))
+  tab.reload()
+  expect headline(tab).starts_with("Meet ")
+
+  tab.click("Send her in")
+  expect saved_course(tab).day == 1 and saved_course(tab).phase == :searching(:lesson)
+}
+
 test "a lesson can be played when nothing can be saved" {
   set_time_limit(120s)
   tab = resume(Course(0))

@@ -10,6 +10,7 @@ import ./puppy { Puppy, is_spoiled, lesson_count }
 import ./search { Search, continues, has_learned }
 import ./shift { Grade }
 import ./tally { Reward, Visit }
+import ./timetable { is_due, row_count }
 
 // In `knock`, the inspector is at the door and waiting for the trainer's guess.
 pub type Phase = planning | searching(Occasion) | reviewing(Occasion) | knock | graduated
@@ -38,6 +39,25 @@ pub type Course {
   claim if @phase is :searching(:inspection(suspect, _)) {
     inspection.tests(@search.row, suspect)
       and every cue in Cue.all { cue == :mold or @mind.trust(cue) <= @mind.trust(suspect) }
+  }
+  // The diary follows the timetable, with no row skipped or repeated.
+  // allow(slow-guard): the inner loop is over three inspection days.
+  claim every index, entry in @diary { is_due(@puppy, index, entry.day, entry.occasion) }
+  // The day and the phase carry on from where the diary ends.
+  claim match @phase {
+    :planning => is_due(@puppy, @diary.size, @day, :lesson)
+    :knock => is_due(@puppy, @diary.size, @day, :inspection(:tape, :tape))  // Any cue would do.
+    :searching(occasion) => is_due(@puppy, @diary.size, @day, occasion)
+    :reviewing(occasion) => @diary.last() is some(entry)
+      and entry.day == @day
+      and entry.occasion == occasion
+      and entry.search == @search
+      and entry.mind == @mind
+    :graduated => @diary.size == row_count
+      and @diary.last() is some(entry)
+      and entry.day == @day
+      and entry.search == @search
+      and entry.mind == @mind
   }
   claim every pub method { identical(@puppy, old @puppy) }
   // No outcome is rewritten once it's counted, and no row is swapped while she's searching it.
@@ -93,6 +113,7 @@ pub fn Course.next_wag(self) -> Int? { @mind.wag(try @next_clues()) }
 
 // A move that doesn't belong to the phase, such as a second click on a button, does nothing.
 pub fn Course.play(edit self, move: Move) {
+  claim never panics
   claim if fails {
     identical(self, old self) and move is :pack(_, _) | :toggle(_, _)
   }
@@ -167,6 +188,7 @@ pub fn Course.play(edit self, move: Move) {
 }
 
 fn Course.begin(edit self, occasion: Occasion, take row: Row) {
+  proved require is_due(@puppy, @diary.size, @day, occasion)
   proved require if occasion is :inspection(suspect, _) {
     suspect == @mind.favorite_shortcut() and inspection.tests(row, suspect)
   }
@@ -176,6 +198,8 @@ fn Course.begin(edit self, occasion: Occasion, take row: Row) {
 }
 
 fn Course.sniff(edit self, occasion: Occasion) {
+  proved require @phase == :searching(occasion)
+
   if @is_begging() { return }
   @search.sniff(@mind)
   @finish_if_done(occasion)
@@ -188,12 +212,16 @@ fn Course.answer(edit self, reward: Reward) {
 }
 
 fn Course.finish_if_done(edit self, occasion: Occasion) {
+  proved require @phase == :searching(occasion)
+
   if @search.next_place() is not none or @is_begging() { return }
   @diary.push(Entry { day: @day, occasion, search: @search, mind: @mind })
   @phase = :reviewing(occasion)
 }
 
 fn Course.move_on_from(edit self, occasion: Occasion) {
+  proved require @phase == :reviewing(occasion)
+
   match occasion {
     :lesson if @puppy.inspection_days.has(@day) => @phase = :knock
     :lesson if @day >= lesson_count => @begin_pallet(0)
@@ -204,10 +232,14 @@ fn Course.move_on_from(edit self, occasion: Occasion) {
 }
 
 fn Course.begin_pallet(edit self, pallet: Int) {
+  proved require is_due(@puppy, @diary.size, @day, :shift(pallet))
+
   @begin(:shift(pallet), shift.pallet(@puppy.seed, pallet))
 }
 
 fn Course.sleep(edit self) {
+  proved require is_due(@puppy, @diary.size, @day + 1, :lesson)
+
   @phase = :planning
   @day += 1
   if @puppy.mishap_before(@day) is some(mishap) { mishap.spoil(edit @mind) }

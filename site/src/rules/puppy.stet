@@ -16,13 +16,15 @@ const names: List<Text> = ["Mabel", "Pickle", "Hazel", "Dottie", "Pepper", "Oliv
 pub data Mishap { day: Int, prop: Prop }
 pub Mishap is Json
 
-pub data Puppy {
-  seed: u32,
-  name: Text,
-  habit: Shortcut,
-  mishaps: List<Mishap>,
-  inspection_days: List<Int>,
+pub type Puppy {
+  pub readonly seed: u32,
+  pub readonly name: Text,
+  pub readonly habit: Shortcut,
+  pub readonly mishaps: List<Mishap>,
+  pub readonly inspection_days: List<Int>,
 }
+  claim @mishaps is [first, second] and first.day == 4 and second.day == 7
+  claim @inspection_days is [1, 4..=6, 7..=8]
 
 pub Puppy is Json
 
