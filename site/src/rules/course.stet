@@ -2,7 +2,7 @@
 import json { Json }
 import ./crates { Contents, Crate, Place, Row, row_size }
 import ./cues { Clues, Cue, Prop, Shortcut, props }
-import ./diary { Entry, Occasion, shift_tally }
+import ./diary { Entry, Occasion, shift_tally, suits }
 import ./inspection
 import ./layout { Layout }
 import ./mind { Mind }
@@ -39,6 +39,12 @@ pub type Course {
   claim if @phase is :searching(:inspection(suspect, _)) {
     inspection.tests(@search.row, suspect)
       and every cue in Cue.all { cue == :mold or @mind.trust(cue) <= @mind.trust(suspect) }
+  }
+  // Each occasion's rules hold of the row that's under way, and of every finished one.
+  claim if @phase is :searching(occasion) { suits(occasion, @search, @mind) }
+  // allow(slow-guard): the inner loops are over six crates.
+  claim every entry in @diary {
+    entry.search.visits.size == 6 and suits(entry.occasion, entry.search, entry.mind)
   }
   // The diary follows the timetable, with no row skipped or repeated.
   // allow(slow-guard): the inner loop is over three inspection days.

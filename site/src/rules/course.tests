@@ -96,3 +96,17 @@ test "a find that gets no treat is still a find, and she doubts the mold with th
   course.play(:sniff)
   expect course.diary[0].search.tally() == Tally { finds: 2, correct_passes: 4 }
 }
+
+test "a save whose logbook has been tampered with can't be read" {
+  text = json.encode(drilled(0, 2))
+  last_visit =
+    `,{"clues":{"smell":"absent","props":[],"is_last":true},"wag":10,"sat":false,"is_moldy":false}`
+  (sound, damaged) = each(
+    (last_visit, ""),
+    (`{"inspection":["tape","tape"]}`, `{"inspection":["puddle","tape"]}`),
+    (`"wag":76,`, `"wag":77,`),
+    (`"sat":false,`, `"sat":false,"reward":"treat",`),
+  )
+  expect text.contains(sound) and json.try_decode<Course>(text) is not none
+  expect json.try_decode<Course>(text.replace(sound, damaged)) is none
+}

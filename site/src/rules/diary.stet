@@ -1,6 +1,7 @@
 // The record of every row that she has finished.
 import json { Json }
-import ./cues { Shortcut }
+import ./cues { Cue, Shortcut }
+import ./inspection
 import ./mind { Mind }
 import ./search { Search }
 import ./tally { Tally }
@@ -14,8 +15,30 @@ pub Occasion is Json
 pub data Entry { day: Int, occasion: Occasion, search: Search, mind: Mind }
 pub Entry is Json
 
+// What holds of a search on this occasion, part of the way along the row or at its end.
+pub spec fn suits(occasion: Occasion, search: Search, mind: Mind) -> Bool {
+  // She learns nothing outside a lesson, so one mind explains every wag there.
+  is_unaided = every visit in search.visits {
+    visit.reward is none and visit.wag == mind.wag(visit.clues)
+  }
+
+  match occasion {
+    :lesson => every visit in search.visits { visit.sat or visit.reward is none }
+    :inspection(suspect, _) => is_unaided
+      and inspection.tests(search.row, suspect)
+      and every cue in Cue.all { cue == :mold or mind.trust(cue) <= mind.trust(suspect) }
+    :shift(_) => is_unaided
+  }
+}
+
 // If two shortcuts were tied for her favorite, either is a right guess.
 pub fn Entry.was_guessed(self) -> Bool {
+  claim if suits(@occasion, @search, @mind) {
+    result
+      == (@occasion is :inspection(_, guess)
+        and every cue: Shortcut { @mind.trust(cue) <= @mind.trust(guess) })
+  }
+
   @occasion is :inspection(suspect, guess) and @mind.trust(guess) == @mind.trust(suspect)
 }
 
