@@ -276,3 +276,27 @@ pub fn can_always_earn_a_treat(take course: Course) -> Bool {
 
   course.is_begging() and course.search.visits.last()?.clues.has(:mold) == true
 }
+
+// Her final score counts each of the shift's 18 crates once, and no other crate.
+pub proof fn is_scored_on_her_whole_shift(course: Course) {
+  require course.phase == :graduated
+
+  spec rows = course.diary
+  spec visits = rows[12].search.visits + rows[13].search.visits + rows[14].search.visits
+  spec score = shift_tally(rows)
+  claim score.finds + score.misses + score.false_alarms + score.correct_passes == 18
+  claim score.finds == visits.count(visit => visit.is_moldy and visit.sat)
+  claim score.misses == visits.count(visit => visit.is_moldy and not visit.sat)
+  claim score.false_alarms == visits.count(visit => not visit.is_moldy and visit.sat)
+  claim course.grade() == shift.grade(score)
+
+  prove every index in 0..15 { (rows[index].occasion is :shift(_)) == (index >= 12) }
+  prove rows[..12].filter(entry => entry.occasion is :shift(_)).is_empty()
+  prove identical(rows, rows[..12] + [rows[12], rows[13], rows[14]])
+  prove identical(rows.filter(entry => entry.occasion is :shift(_)), [rows[12], rows[13], rows[14]])
+  prove identical(
+    rows.filter(entry => entry.occasion is :shift(_)).flat_map(entry => entry.search.visits),
+    visits,
+  )
+  prove visits.size == 18
+}

@@ -49,6 +49,11 @@ pub table Grade | title: Str     | remark: Str {
 }
 
 pub fn grade(tally: Tally) -> Grade {
+  spec mistakes = tally.misses + tally.false_alarms
+  claim (result == :top_dog) == (mistakes == 0)
+  claim (result == :hired) == (1 <= mistakes <= 2)
+  claim (result == :probation) == (3 <= mistakes <= 5)
+
   match tally.mistakes() {
     0 => :top_dog
     1..=2 => :hired
