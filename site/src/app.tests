@@ -41,6 +41,16 @@ test "a lesson shows what she did at each crate, and counts it once" {
   expect tab.has_text(css(".prompt"), "She walked past mold")
 }
 
+test "a find that gets no treat still shows as a find" {
+  set_time_limit(120s)
+  tab = resume(Course(0))
+  tab.click("Send her in")
+  click_when_shown(tab, "No treat")
+  expect tab.texts(css(".outcome")) == ["Correct pass", "Find"] and score(tab) == "1 0 0 1"
+  expect tab.texts(css(".result small")) == ["Wag 0, walked on", "Wag 80, sat, no treat"]
+  expect saved_course(tab).mind.trust(:tape) == 48
+}
+
 test "she waits for her treat, even through a reload" {
   set_time_limit(120s)
   tab = resume(Course(0))

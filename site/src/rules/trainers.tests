@@ -56,6 +56,20 @@ pub fn coached(seed: u32, days: Int) -> Course {
   course
 }
 
+// Coaches her for up to eight days, and wastes the rest on bare crates, which teach her nothing.
+// This stops at the end of her last pallet, just before she's graded.
+pub fn neglected_after(seed: u32, days: Int) -> Course {
+  var course = coached(seed, days)
+  course.play(:clear)
+  for _ in days..8 { finish_day(edit course) }
+  for move in [Move.send_in, Move.go_on, Move.go_on, Move.go_on] {
+    course.play(move)
+    finish_row(edit course)
+  }
+
+  course
+}
+
 fn random_edit(edit rng: random.Rng) -> Move {
   place = Place(rng.below(row_size))
   if rng.chance(0.4) {
