@@ -89,6 +89,8 @@ pub type Course {
 pub Course is Json
 
 pub fn Course.new(seed: u32) -> Course {
+  claim never panics
+
   puppy = Puppy(seed)
   layout = puppy.first_layout()
   mind = puppy.first_mind()

@@ -2,7 +2,7 @@ import json
 import ./diary
 import ./layout { Shortage }
 import ./tally { Tally }
-import ./trainers { after_first_lesson, coached, drilled, finish_row }
+import ./trainers { after_first_lesson, coached, drilled, finish_day, finish_row }
 
 // Puppy 0 follows blue tape. Her first row has rotten, taped crates in the second and fifth places.
 fn begging_puppy() -> Course {
@@ -110,3 +110,39 @@ test "a save whose logbook has been tampered with can't be read" {
   expect text.contains(sound) and json.try_decode<Course>(text) is not none
   expect json.try_decode<Course>(text.replace(sound, damaged)) is none
 }
+
+// The first release wrote this, two crates into Hazel's second pallet.
+const first_release_save: [u8] = embed "first_release_save.json"
+
+test "a game that the first release saved can still be finished" {
+  var course = json.decode<Course>(first_release_save.utf8_lossy())
+  finish_day(edit course)
+  expect diary.shift_tally(course.diary) == Tally { finds: 7, false_alarms: 8, correct_passes: 3 }
+}
+
+test "a save with the wrong day or phase is refused, unless it still leads to a whole course" {
+  set_time_limit(120s)
+  sound = each(Course(0), begging_puppy(), after_first_lesson(0), drilled(0, 8), drilled(0, 9))
+  var phases: List<Phase> = [:planning, :knock, :graduated]
+  occasions: List<Occasion> = [
+    :lesson, :inspection(:tape, :tape), :shift(-1), :shift(0), :shift(2), :shift(3),
+  ]
+  for occasion in occasions { phases.extend([:searching(occasion), :reviewing(occasion)]) }
+
+  text = json.encode(sound)
+  for day in [-1, 0, 1, 2, 9, 10, 40, Int.max_value()] {
+    for phase in phases {
+      changed = text.replace(day_and_phase(sound.day, sound.phase), day_and_phase(day, phase))
+      var course = json.try_decode<Course>(changed) else {
+        expect (day, phase) != (sound.day, sound.phase)
+        continue
+      }
+
+      expect day == sound.day and course.phase == phase
+      for _ in day..=9 { finish_day(edit course) }
+      expect course.phase == :graduated and course.diary.size == 15
+    }
+  }
+}
+
+fn day_and_phase(day: Int, phase: Phase) -> Text { "\"day\":{day},\"phase\":{json.encode(phase)}" }

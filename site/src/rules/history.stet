@@ -6,6 +6,8 @@ import ./mind { Mind }
 pub data Snapshot { days: F64, mind: Mind }
 
 pub fn snapshots(course: Course) -> List<Snapshot> {
+  claim never panics
+
   var mind = course.puppy.first_mind()
   var taken: List<Snapshot> = [Snapshot { days: 0.0, mind }]
   for entry in course.diary {

@@ -50,6 +50,8 @@ pub fn Motion.notice(edit self, course: Course) {
 }
 
 pub fn Motion.advance(edit self, course: Course, seconds: F64) {
+  claim never panics
+
   @notice(course)
   @since_news += seconds
   errand = @errand(course)

@@ -12,6 +12,8 @@ import ./verdict
 pub data Line { title: Text, detail: Text }
 
 pub fn line(course: Course) -> Line {
+  claim never panics
+
   match course.phase {
     :planning => morning(course)
     :searching(:lesson) => during_lesson(course)
