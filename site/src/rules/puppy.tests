@@ -19,3 +19,9 @@ test "the guard's biscuits are enough to make her sit for that prop alone" {
   Mishap { day: 4, prop: :puddle }.spoil(edit mind)
   expect mind.levels == [10, 10, 10, 66, 10, 10]
 }
+
+test "the later inspections fall on different days for different puppies" {
+  var seen = Set<List<Int>>()
+  for seed in 0..100 { seen.add(Puppy(u32(seed)).inspection_days) }
+  expect seen.size == 6
+}

@@ -70,6 +70,19 @@ pub fn neglected_after(seed: u32, days: Int) -> Course {
   course
 }
 
+// Any move at all, whether or not it's wise, or belongs to the phase.
+pub fn random_move(edit rng: random.Rng) -> Move {
+  match rng.below(12) {
+    0 => :send_in
+    1 => :go_on
+    2 => :guess(shortcuts[rng.below(5)])
+    3 => :answer(:treat)
+    4 => :answer(:nothing)
+    5..=7 => :sniff
+    else => random_edit(edit rng)
+  }
+}
+
 fn random_edit(edit rng: random.Rng) -> Move {
   place = Place(rng.below(row_size))
   if rng.chance(0.4) {
