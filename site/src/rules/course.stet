@@ -170,6 +170,26 @@ pub fn Course.play(edit self, move: Move) {
     }
   }
 
+  // No other move adds a visit, and she doesn't leave a sit in a lesson until it's answered.
+  claim if @search.visits.size > old @search.visits.size {
+    move == :sniff and old @phase is :searching(_) and not old @is_begging()
+  }
+
+  // The layout changes only while it's being planned, and just as the trainer asks.
+  claim if succeeds {
+    @layout == match (old @phase, move) {
+      (:planning, :pack(place, contents)) => (old @layout).packed(place, contents)
+      (:planning, :toggle(place, prop)) => (old @layout).toggled(place, prop)
+      (:planning, :clear) => Layout()
+      else => old @layout
+    }
+  }
+
+  // Her shift's pallets don't depend on how she was trained.
+  claim if @phase != old @phase and @phase is :searching(:shift(pallet)) {
+    @search.row == shift.pallet(@puppy.seed, pallet)
+  }
+
   // The row that she's sent along is the one that the trainer laid out.
   claim if old @phase == :planning and move == :send_in {
     @phase == :searching(:lesson) and @search.row == old @layout.row

@@ -59,3 +59,10 @@ pub fn Tally.count(self, outcome: Outcome) -> Int {
 pub fn Tally.mistakes(self) -> Int { @misses + @false_alarms }
 
 pub fn Tally.right(self) -> Int { @finds + @correct_passes }
+
+// The page labels each crate with its outcome, and shows these totals beside them.
+pub proof fn totals_match_the_labels(visits: [Visit], outcome: Outcome) {
+  claim Tally(visits).count(outcome) == visits.count(visit => visit.outcome() == outcome)
+  claim Tally(visits).right() == visits.count(visit => visit.sat == visit.is_moldy)
+  claim Tally(visits).right() + Tally(visits).mistakes() == visits.size
+}
