@@ -144,7 +144,8 @@ pub fn Course.play(edit self, move: Move) {
   }
 
   // Her wag, and whether she sits, are decided by her mind, from the clues of the crate that she
-  // has reached. The visit is judged by what's really in the crate.
+  // has reached. The visit is judged by what's really in the crate. After a sit in a lesson she
+  // waits, and otherwise the row ends at its sixth crate.
   claim if move == :sniff
       and old @phase is :searching(_)
       and not old @is_begging()
@@ -155,6 +156,8 @@ pub fn Course.play(edit self, move: Move) {
       and @search.visits[place].wag == old @next_wag()
       and @search.visits[place].is_moldy == (@search.row[place].contents != :fresh)
       and @search.visits[place].reward is none
+      and (@phase == old @phase) == (place < 5 or @is_begging())
+      and @is_begging() == (old @phase == :searching(:lesson) and @search.visits[place].sat)
   }
 
   // A treat raises her trust in every cue at that crate, unless it's already complete.
@@ -287,10 +290,15 @@ pub fn can_always_earn_a_treat(take course: Course) -> Bool {
   course.play(:toggle(5, :sticker))
   course.play(:send_in)
   spec row = course.search.row
+
+  // She walks past five bare crates, and the sixth has every cue, which is worth at least 60.
   prove every place in 0..5 { row[place] == Crate {} }
   prove row[5].contents == :rotten and row[5].props == props
+  spec her_mind = course.mind
+  prove every place in 0..row_size { her_mind.sits(row[place].clues(place)) == (place == 5) }
   for place in 0..row_size {
     invariant course.phase == :searching(:lesson) and course.search.row == row
+    invariant course.mind == her_mind
     invariant course.search.visits.size == place and course.is_begging() == (place == row_size)
 
     course.play(:sniff)
