@@ -20,21 +20,30 @@ The game is saved in the browser, and tabs share it.
 
 ## What's proved
 
-These are claims in site/src/rules.
+These hold for every puppy and every sequence of moves. They stop at the game's values: no claim says what the page draws, or which move a button makes.
 
 - **She never reads the answer.** Whether she sits is decided from her trust and a crate's clues: its smell, its props and whether it's last. She treats sealed mold exactly as she does fresh fruit, and her trust in a cue that isn't there makes no difference.
-- **Inspections test the misleading cue that she trusts most.** Throughout one, no other shortcut is trusted more than the tested cue. That cue is in the row, and only on fresh fruit. There's mold to find, and no other prop is out.
-- **Every crate searched is exactly one find, miss, false alarm or correct pass.** Each crate that she reaches has one visit, judged by what's really in it, and the four counts add up to the visits. A finished row goes into the logbook once, with all six.
-- **A treat credits every cue present,** up to 100, and no other. Her mind changes only when a sit in a lesson is answered, or overnight.
-- **She can't be trained into a corner.** Whatever she has learned, she'll sit for a rotten crate that has every cue. And some state of mind gets every unsealed crate right.
-- **A lesson's layout never uses more than the day's supplies.**
+- **Her wag is honest.** The wag that's recorded at a crate is the total of her trust, at that moment, in the cues there, with a speck counting two thirds. She sat if it's 60 or more, and otherwise she didn't.
+- **Inspections test the misleading cue that she trusts most,** whatever you guess. That cue is in the row, and only on fresh fruit. There's mold to find, none of it sealed, no other prop is out, and the last crate is bare fresh fruit. She has a false alarm there if, and only if, she trusts that cue by 60 or more. A guess is right if no shortcut is trusted more.
+- **Every crate searched is exactly one find, miss, false alarm or correct pass.** Each crate that she reaches has one visit, judged by what's really in it, and the four counts add up to the visits. No later move rewrites a visit, except to add your answer, once. A finished row goes into the logbook once, with all six, and never changes there.
+- **A treat adds 8 to every cue present, and no treat takes 12,** within 10 to 100, whatever is in the crate. No other cue moves. She waits at a sit in a lesson until it's answered.
+- **Only the guard teaches her anything else.** Before days 4 and 7, he adds 56 to one prop, up to 100. Other nights, inspections and her shift change nothing.
+- **She can't be trained into a corner where she'll never sit.** On any morning, whatever she has learned, the day's supplies will pack a rotten crate that she sits for. And some state of mind gets every unsealed crate right. That doesn't say that there are days enough left to reach it.
+- **A lesson searches the row that you laid out.** A change to the layout alters only what you asked, and is refused just when it would need more than the day's supplies.
+- **The course keeps its timetable,** with no row skipped or repeated: nine lessons, inspections on day 1, on one of days 4 to 6 and on day 7 or 8, and then three pallets. Her grade counts those pallets' 18 crates and no others, with the limits given above.
+- **No move panics,** in any game that can be played or loaded. Nor does making a puppy, or working out the prompt's words, the chart's data or where she walks.
+
+## What's checked as it runs
+
+A save is tested against its types' claims whenever it's read. If it can't be decoded, or has something like a day that's off the timetable, a phase that doesn't follow from the logbook or a wag that contradicts a sit, you get a new puppy. The game isn't replayed, so an edit that breaks no claim, such as to her trust between lessons, is played as it stands.
 
 ## What's only tested
 
-- The wag's arithmetic, that withholding a treat weakens the right cues, and what the guard teaches.
-- The timetable, the shift's total and the grades.
-- That the game can be won. A trainer who can see her trust gets a perfect shift from five puppies, one with each habit. Repeating the first day's row never gets her hired.
-- What the page shows: the words, figures, logbook, bars and chart, and a few pixels of the props, fruit, lids, meters and thought bubble. Also reloads, two tabs, double clicks, full storage, a damaged save and a phone's width.
+- That a course reaches its end, and can be won. A trainer who can see her trust gets a perfect shift from five puppies, one with each habit. Repeating the first day's row never gets her hired, and nor does any shortcut that she'd still sit for.
+- That her habit and the guard's two props all differ, and that she's perfect on the first day's row.
+- That the chart has the minds that she really had, however she's trained.
+- That a game saved by the first release can still be finished.
+- What the page shows: the words, figures, logbook, bars and chart, the ending for each grade, and a few pixels of the props, fruit, lids, meters, thought bubble, vest and confetti. Also reloads, two tabs, double clicks, full storage, damaged saves and a phone's width.
 
 The rest of the artwork was checked by eye. Which sound goes with which move is tested, but nobody has listened to them.
 
