@@ -122,8 +122,16 @@ pub fn Course.next_wag(self) -> Int? { @mind.wag(try @next_clues()) }
 // A move that doesn't belong to the phase, such as a second click on a button, does nothing.
 pub fn Course.play(edit self, move: Move) {
   claim never panics
-  claim if fails {
-    identical(self, old self) and move is :pack(_, _) | :toggle(_, _)
+  claim if fails { identical(self, old self) }
+  claim if @day != old @day { @phase == :planning }
+
+  // A move is refused only for want of supplies.
+  claim fails == match (old @phase, move) {
+    (:planning, :pack(place, contents)) =>
+      contents.spoons > old @layout.spoons_left() + (old @layout).row[place].contents.spoons
+    (:planning, :toggle(place, prop)) =>
+      old @layout.props_left() == 0 and not (old @layout).row[place].props.has(prop)
+    else => false
   }
 
   // She learns from an answer to a sit in a lesson, or from the night guard, and from nothing else.
@@ -135,9 +143,7 @@ pub fn Course.play(edit self, move: Move) {
     has_learned(@mind, old @mind, visit.clues, reward)
       and @search.visits.size == old @search.visits.size
       and @search.visits.last() == Visit { ..visit, reward }
-  } else if @day != old @day
-      and @phase == :planning
-      and @puppy.mishap_before(@day) is some(mishap) {
+  } else if @day != old @day and @puppy.mishap_before(@day) is some(mishap) {
     is_spoiled(@mind, old @mind, mishap.prop)
   } else {
     identical(@mind, old @mind)
