@@ -5,8 +5,9 @@ import ./rules/course { Course }
 import ./scene/floor_plan
 
 // Opens the page with this game saved in the browser.
-pub fn resume(course: Course) -> BrowserTab {
+pub fn resume(course: Course, window: (Int, Int) = (1280, 800)) -> BrowserTab {
   tab = open_blank_tab()
+  tab.resize(window.0, window.1)
   tab.set_frame_rate(5)
   tab.store(:local, "course", json.encode(course))
   tab.visit("/")

@@ -1,5 +1,5 @@
 import test_tabs { BrowserTab, css, wait }
-import ../players { color_at, resume }
+import ../players { color_at, resume, wait_for }
 import ../rules/course { Course, Move }
 import ../rules/trainers { after_first_lesson }
 import ../scene/floor_plan { crate_x }
@@ -82,4 +82,22 @@ test "the other props and the rotten fruit are drawn where they were packed" {
   expect crates_showing(tab, "#2bb0c4", -10.0, 342.0) == [2]
   expect crates_showing(tab, "#f8dfa8", 52.0, 227.0) == [3]
   expect crates_showing(tab, "#ffd83d", 14.0, 222.0) == [0, 1, 2, 3, 5]
+}
+
+// Whether the picture is in the window, from her thought bubble to her paws, with all of the prompt
+// below it.
+fn can_watch(tab: BrowserTab, window_height: Int) -> Bool {
+  (canvas, prompt) = (tab.bounding_box(css("canvas")), tab.bounding_box(css(".prompt")))
+  scale = canvas.height / floor_plan.height
+  canvas.y + 36.0 * scale >= 0.0
+    and canvas.y + floor_plan.dog_y * scale <= prompt.y
+    and prompt.y + prompt.height <= F64(window_height + 1)
+}
+
+test "on a tablet, she's in sight when she sits" {
+  set_time_limit(120s)
+  tab = resume(Course(0), window: (1024, 650))
+  tab.click("Send her in")
+  wait_for(tab, "Give a treat")
+  expect can_watch(tab, 650)
 }
