@@ -101,3 +101,44 @@ test "on a tablet, she's in sight when she sits" {
   wait_for(tab, "Give a treat")
   expect can_watch(tab, 650)
 }
+
+// Phones and tablets, each way up, and a laptop.
+const windows: List<(Int, Int)> = [
+  (320, 500), (375, 553), (390, 750), (844, 390), (600, 900), (1024, 650), (1366, 560),
+]
+
+test "in any window, the page opens at the top, and she can be watched from when she's sent in" {
+  set_time_limit(240s)
+  window = windows[each(0..windows.size)]
+  tab = resume(Course(0), window: window)
+  wait(1s)
+  expect tab.bounding_box(css("h1")).y >= 0.0
+
+  // The trainer scrolls down to pack the later crates.
+  tab.scroll_by(css("h1"), 0.0, 300.0)
+  wait(1s)
+  tab.click("Send her in")
+  wait(1s)
+  expect can_watch(tab, window.1)
+  wait_for(tab, "Give a treat")
+  expect can_watch(tab, window.1)
+}
+
+test "in any window, neither the picture nor the prompt covers the control that has the focus" {
+  set_time_limit(240s)
+  tab = resume(Course(0), window: windows[each(0..windows.size)])
+  wait(1s)
+
+  // These go from one line of cards to another, whether a line has two cards or three.
+  steps: List<(Text, Text)> = [
+    ("New puppy", "tab"),
+    ("Red sticker on crate 3", "tab"),
+    ("Red sticker on crate 4", "tab"),
+    ("Contents of crate 3", "shift+tab"),
+  ]
+  for (from, key) in steps {
+    tab.press_in(from, key)
+    control = tab.bounding_box(css(".crate-controls :focus"))
+    expect not tab.bounding_boxes(css("canvas, .prompt")).any(box => box.overlaps(control))
+  }
+}
