@@ -33,6 +33,10 @@ h1 { margin: 0; font-size: 1.5rem; font-weight: 700; color: #24504f }
 
 canvas { display: block; width: 100% }
 
+/* These leave room for the prompt under whatever is scrolled to. */
+canvas { scroll-margin-bottom: 108px }
+select, .props button { scroll-margin-bottom: 220px }
+
 .emblem { width: 22px; height: 22px; flex: none }
 
 /* These seven columns line up with those of the picture. */
@@ -90,16 +94,21 @@ canvas { display: block; width: 100% }
 
 @media (max-width: 560px) {
   main { padding-inline: 8px }
+  canvas { scroll-margin-bottom: 220px }
+  select, .props button { scroll-margin-bottom: 270px }
   .note { padding-inline: 10px }
   .wags { grid-template-columns: repeat(6, 40px); gap: 2px }
   .wags .emblem { width: 12px }
   .under-crates:has(select) { grid-template-columns: repeat(2, minmax(0, 1fr)) }
 }
 
-/* On a phone, the cards scroll between the picture and the prompt. */
+/* The prompt's button takes the focus. Out of sight, it would pull the page away from the picture. */
+@media (min-height: 480px), (min-width: 561px) and (min-height: 360px) {
+  .prompt { position: sticky; bottom: 0; box-shadow: 0 -1px var(--edge) }
+}
+
+/* On a tall phone, the cards scroll between the picture and the prompt. */
 @media (max-width: 560px) and (min-height: 640px) {
   html { scroll-padding-top: 280px }
-  select, .props button { scroll-margin-bottom: 220px }
-  .prompt { position: sticky; bottom: 0; box-shadow: 0 -1px var(--edge) }
   canvas { position: sticky; top: 0; z-index: 1 }
 }

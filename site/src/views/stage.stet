@@ -53,7 +53,15 @@ fn repack_crate(event: PointerEvent) {
 
 // The cards under the canvas say what it shows, and can do all that a click on it does.
 pub view Stage() {
+  // In a small window, the trainer may have scrolled past the picture to pack the crates.
+  task show_her_search {
+    run while game.current.phase is :searching(_)
+
+    Window.scroll_into_view("picture")
+  }
+
   <canvas
+    id="picture"
     width="1260"
     height="440"
     role="presentation"
