@@ -137,6 +137,15 @@ test "her shift adds up three pallets, and then there's another puppy to train" 
   expect tab.count(css(".wags")) == 0
 }
 
+test "one click too many at the end doesn't erase her chart" {
+  tab = resume(drilled(2, 9))
+  tab.click("Train another puppy")
+  expect saved_course(tab).diary.size == 15
+
+  tab.click("Cancel")
+  expect tab.is_visible("What Hazel learned")
+}
+
 test "the first screen and the last both fit a phone" {
   tab = resume(drilled(0, each(0, 9)))
   tab.resize(360, 740)
