@@ -1,3 +1,4 @@
+import widgets/dialog
 import widgets/toasts
 import widgets/tooltips
 import ./game
@@ -10,6 +11,9 @@ import ./views/reading { LatestReading }
 import ./views/results { Results, ShiftScore }
 import ./views/revelation { Revelation }
 import ./views/stage { Stage }
+
+// A new puppy erases the old one's logbook, so the trainer has to agree to it.
+claim before game.adopt_puppy() { dialog.confirm returned true }
 
 view Page() {
   <main class="light">
