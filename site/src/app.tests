@@ -132,7 +132,9 @@ test "her shift adds up three pallets, and then there's another puppy to train" 
   expect tab.texts(css(".shift-score dd")) == ["7", "0", "8", "3"]
 
   wait(1s)
+  expect tab.is_focused("Train another puppy")
   tab.click("Train another puppy")
+  tab.click("Start over")
   expect headline(tab).starts_with("Meet ") and not headline(tab).contains("Hazel")
   expect tab.count(css(".wags")) == 0
 }

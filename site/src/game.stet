@@ -1,5 +1,6 @@
 // The game that's being played, which is kept in the browser.
 import storage
+import widgets/dialog
 import widgets/toasts
 import ./rules/course { Course, Move }
 import ./rules/crates { Place }
@@ -16,6 +17,18 @@ live saved = storage.slot("course", @first_course)
 pub live current = @saved.value
 
 fn random_seed() -> u32 { u32(Random.below(1_000_000)) }
+
+pub action start_over() {
+  skip if running
+
+  is_sure = await dialog.confirm(
+    "Start over with a new puppy?",
+    detail: "{@current.puppy.name} will go to a good home, and her logbook will be erased.",
+    accept: "Start over",
+    is_destructive: true,
+  )
+  if is_sure { adopt_puppy() }
+}
 
 pub fn adopt_puppy() {
   var course = Course(random_seed())

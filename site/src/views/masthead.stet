@@ -7,18 +7,6 @@ import ../rules/puppy { lesson_count }
 import ../settings
 import ./help { Help }
 
-action start_over() {
-  skip if running
-
-  is_sure = await dialog.confirm(
-    "Start over with a new puppy?",
-    detail: "{game.current.puppy.name} will go to a good home, and her logbook will be erased.",
-    accept: "Start over",
-    is_destructive: true,
-  )
-  if is_sure { game.adopt_puppy() }
-}
-
 pub view Masthead(course: Course) {
   var shows_help = false
 
@@ -51,7 +39,7 @@ pub view Masthead(course: Course) {
         class="ghost icon"
         aria-label="New puppy"
         data-tip="New puppy"
-        on.click={start_over()}
+        on.click={game.start_over()}
       >
         <Icon name={icons.rotate_ccw}/>
       </button>

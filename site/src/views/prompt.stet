@@ -44,7 +44,7 @@ view Choices(course: Course) {
     :reviewing(occasion) => <Choice move={:go_on} is_main={true}>
       {next_step(occasion, course.day)}
     </Choice>
-    :graduated => <button class="primary" on.click={game.adopt_puppy()}>
+    :graduated => <button class="primary" autofocus on.click={game.start_over()}>
       "Train another puppy"
     </button>
   }
