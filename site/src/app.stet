@@ -13,7 +13,7 @@ import ./views/revelation { Revelation }
 import ./views/stage { Stage }
 
 // A new puppy erases the old one's logbook, so the trainer has to agree to it.
-claim before game.adopt_puppy() { dialog.confirm returned true }
+claim before game.adopt_puppy(_) { dialog.confirm returned true }
 
 view Page() {
   <main class="light">

@@ -4,6 +4,7 @@ import widgets/dialog
 import widgets/toasts
 import ./rules/course { Course, Move }
 import ./rules/crates { Place }
+import ./rules/puppy { Puppy }
 import ./scene/floor_plan { crate_x }
 import ./scene/motion { Motion }
 import ./settings
@@ -21,25 +22,31 @@ fn random_seed() -> u32 { u32(Random.below(1_000_000)) }
 pub action start_over() {
   skip if running
 
+  parting = @current.puppy
   is_sure = await dialog.confirm(
     "Start over with a new puppy?",
-    detail: "{@current.puppy.name} will go to a good home, and her logbook will be erased.",
+    detail: "{parting.name} will go to a good home, and her logbook will be erased.",
     accept: "Start over",
     is_destructive: true,
   )
-  if is_sure { adopt_puppy() }
+  if is_sure { adopt_puppy(parting) }
 }
 
-pub fn adopt_puppy() {
+pub fn adopt_puppy(parting: Puppy) {
   var course = Course(random_seed())
 
   // A puppy with the same name or habit would feel like the old one.
-  while course.puppy.name == @current.puppy.name or course.puppy.habit == @current.puppy.habit {
+  while course.puppy.name == parting.name or course.puppy.habit == parting.habit {
     course = Course(random_seed())
   }
 
-  @saved.set(course)
+  @saved.change(it => if it.puppy == parting { it = copy course })
+  if @current != course { return report_other_tab() }
   @motion = Motion()
+}
+
+fn report_other_tab() {
+  toasts.show("The game had moved on in another tab. This is where it stands now.")
 }
 
 pub fn center_of_attention() -> F64 {
@@ -57,17 +64,30 @@ pub fn play(move: Move) {
   }
 
   before = @current
-  apply(move)
-  if settings.has_sound and sound.for_change(before, @current) is some(noise) { sound.play(noise) }
-}
-
-fn apply(move: Move) {
-  @saved.change(it => it.play(move)) catch shortage {
+  is_played = play_if_unchanged(move, before) catch shortage {
     toasts.show(match shortage {
       :mold => "There isn't enough mold left. Take some out of another crate."
       :props => "All five props are out. Take one off another crate."
     })
+
+    return
   }
+
+  if not is_played {
+    if move != :sniff { report_other_tab() }
+  } else if settings.has_sound and sound.for_change(before, @current) is some(noise) {
+    sound.play(noise)
+  }
+}
+
+// A move is meant for the game that the trainer can see, and another tab may have saved a newer
+// one.
+fn play_if_unchanged(move: Move, shown: Course) -> Bool {
+  @saved.change(it => {
+    if it != shown { return false }
+    it.play(move)
+    true
+  })
 }
 
 pub fn pass_time(seconds: F64) {
