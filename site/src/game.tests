@@ -1,5 +1,5 @@
 import json
-import test_tabs
+import test_tabs { open_tab }
 import ./players { headline, resume, saved_course }
 import ./rules/trainers { after_first_lesson, drilled }
 import ./words/narration
@@ -39,4 +39,9 @@ test "in a tab that's out of date, any button only brings it up to date" {
   expect saved_course(tab) == newest
   expect headline(tab) == narration.line(newest).title
   expect tab.is_visible("The game had moved on in another tab. This is where it stands now.")
+}
+
+test "a second tab meets the same puppy, even before the first move" {
+  first = open_tab("/")
+  expect headline(open_tab("/")) == headline(first)
 }
