@@ -1,5 +1,5 @@
 import json
-import test_tabs { open_tab }
+import test_tabs { open_blank_tab, open_tab }
 import ./players { headline, resume, saved_course }
 import ./rules/trainers { after_first_lesson, drilled }
 import ./words/narration
@@ -44,4 +44,18 @@ test "in a tab that's out of date, any button only brings it up to date" {
 test "a second tab meets the same puppy, even before the first move" {
   first = open_tab("/")
   expect headline(open_tab("/")) == headline(first)
+}
+
+test "opening the page saves the puppy that it shows, but never over anything else" {
+  set_time_limit(120s)
+  stored: Text? = each(none, json.encode(drilled(1, 2)), `{"from": "a later version"}`)
+  tab = open_blank_tab()
+  tab.store(:local, "course", stored)
+  tab.visit("/")
+  if stored is none {
+    expect tab.stored(:local, "course") is not none
+    expect headline(tab) == narration.line(saved_course(tab)).title
+  } else {
+    expect tab.stored(:local, "course") == stored
+  }
 }
