@@ -17,6 +17,12 @@ var first_course = Course(random_seed())
 live saved = storage.slot("course", @first_course)
 pub live current = @saved.value
 
+// Each tab makes up a first puppy, and they only agree once one is saved. A save that can't be read
+// may be a later version's, so it stays until the first move.
+task save_first_puppy {
+  if @saved.found is none and not @saved.is_unreadable { @saved.set(@first_course) }
+}
+
 fn random_seed() -> u32 { u32(Random.below(1_000_000)) }
 
 pub action start_over() {
