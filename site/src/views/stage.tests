@@ -1,5 +1,6 @@
+import json
 import test_tabs { BrowserTab, css, wait }
-import ../players { color_at, resume, wait_for }
+import ../players { color_at, resume, saved_course, wait_for }
 import ../rules/course { Course, Move }
 import ../rules/trainers { after_first_lesson }
 import ../scene/floor_plan { crate_x }
@@ -141,4 +142,51 @@ test "in any window, neither the picture nor the prompt covers the control that 
     control = tab.bounding_box(css(".crate-controls :focus"))
     expect not tab.bounding_boxes(css("canvas, .prompt")).any(box => box.overlaps(control))
   }
+}
+
+// Here the picture is drawn at 0.6 of its size, so it has to pan.
+fn cleared_on_phone() -> BrowserTab {
+  tab = resume(Course(0), window: (390, 750))
+  tab.click("Clear the row")
+  tab
+}
+
+fn tap_crate(tab: BrowserTab, x: F64) {
+  tab.finger_down(css("canvas"), x, 174.0)
+  tab.finger_up()
+  wait(600ms)
+}
+
+fn packed(tab: BrowserTab) -> List<Text> {
+  saved_course(tab).layout.row.map(crate => crate.contents.name)
+}
+
+test "on a phone, two taps on a crate make it rotten" {
+  set_time_limit(120s)
+  tab = cleared_on_phone()
+  for _ in 0..2 { tap_crate(tab, 270.0) }
+  expect packed(tab).join(" ") == "fresh rotten fresh fresh fresh fresh"
+}
+
+test "on a phone, a new puppy is in the picture when she's introduced, from whichever tab" {
+  set_time_limit(120s)
+  tab = cleared_on_phone()
+  tab.click("Puddle on crate 4")
+  wait(1s)
+  expect not shows_basket(tab)
+
+  if each(true, false) {
+    tab.click("New puppy")
+    tab.click("Start over")
+  } else {
+    tab.store(:local, "course", json.encode(Course(1)))
+  }
+
+  wait(1s)
+  expect shows_basket(tab)
+}
+
+fn shows_basket(tab: BrowserTab) -> Bool {
+  color = tab.color_at(css("canvas"), 53.0, 216.0)
+  (color.r, color.g, color.b) == (0xa0, 0x48, 0x65)
 }
