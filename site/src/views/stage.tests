@@ -168,6 +168,20 @@ test "on a phone, two taps on a crate make it rotten" {
   expect packed(tab).join(" ") == "fresh rotten fresh fresh fresh fresh"
 }
 
+test "on a phone, taps in one spot change just the crate that was there, wherever it has panned" {
+  set_time_limit(120s)
+  (centered, x, place) = each((1, 270.0, 1), (3, 79.0, 1), (3, 295.0, 3), (6, 104.0, 3))
+  tab = cleared_on_phone()
+  tab.click("Puddle on crate {centered}")
+  wait(1s)
+  var expected = packed(tab)
+  for contents in ["speck", "rotten", "fresh"] {
+    tap_crate(tab, x)
+    expected[place] = contents
+    expect packed(tab) == expected
+  }
+}
+
 test "on a phone, a new puppy is in the picture when she's introduced, from whichever tab" {
   set_time_limit(120s)
   tab = cleared_on_phone()
