@@ -14,7 +14,7 @@ pub var motion = Motion()
 var latest_packed: Place? = none
 var first_course = Course(random_seed())
 
-live saved = storage.slot("course", @first_course)
+live saved = storage.slot("course", @first_course, on.outside_change: @latest_packed = none)
 pub live current = @saved.value
 
 // Each tab makes up a first puppy, and they only agree once one is saved. A save that can't be read
@@ -49,6 +49,7 @@ pub fn adopt_puppy(parting: Puppy) {
   @saved.change(it => if it.puppy == parting { it = copy course })
   if @current != course { return report_other_tab() }
   @motion = Motion()
+  @latest_packed = none
 }
 
 fn report_other_tab() {
@@ -69,6 +70,10 @@ pub fn play(move: Move) {
     else => none
   }
 
+  play_without_panning(move)
+}
+
+pub fn play_without_panning(move: Move) {
   before = @current
   is_played = play_if_unchanged(move, before) catch shortage {
     toasts.show(match shortage {

@@ -45,10 +45,11 @@ fn resize(canvas: HTMLCanvasElement, width: F64, height: F64) {
   canvas.height = rows
 }
 
+// The crate has to stay under the pointer, for the next click.
 fn repack_crate(event: PointerEvent) {
   scale = @lens.width / event.width
   place = floor_plan.crate_at(@lens.left + event.x * scale, event.y * scale) else return
-  game.play(:pack(place, game.current.layout.next_contents(place)))
+  game.play_without_panning(:pack(place, game.current.layout.next_contents(place)))
 }
 
 // The cards under the canvas say what it shows, and can do all that a click on it does.
