@@ -1,3 +1,4 @@
+import ../rules/course { Course }
 import ../rules/crates { Contents, Crate, Place }
 import ../rules/tally { Reward }
 
@@ -23,4 +24,17 @@ test "the advice fits what happened" {
 test "nobody is told to put the last place on several crates" {
   expect before_lesson(2, :last).starts_with("Keep the last crate fresh")
   expect before_lesson(2, :tape).contains("Put it on fresh crates too")
+}
+
+test "after one find with no treat and one with, she isn't said to trust her nose less" {
+  var course = Course(0)
+  course.play(:send_in)
+  for reward in [Reward.nothing, Reward.treat] {
+    while not course.is_begging() { course.play(:sniff) }
+    course.play(:answer(reward))
+  }
+
+  course.play(:sniff)
+  expect (Course(0).mind.trust(:mold), course.mind.trust(:mold)) == (10, 18)
+  expect not after_lesson(course.search.visits).contains("trusts her nose less")
 }
