@@ -1,6 +1,9 @@
+import random
 import ../rules/course { Course }
 import ../rules/crates { Contents, Crate, Place }
+import ../rules/mind { Mind }
 import ../rules/tally { Reward }
+import ../rules/trainers { random_move }
 
 // She sat if there's a reward. The crate in place 5 has a shortcut, since it's the last.
 fn advice_for(contents: Contents, reward: Reward?, place: Place = 5) -> Text {
@@ -37,4 +40,34 @@ test "after one find with no treat and one with, she isn't said to trust her nos
   course.play(:sniff)
   expect (Course(0).mind.trust(:mold), course.mind.trust(:mold)) == (10, 18)
   expect not after_lesson(course.search.visits).contains("trusts her nose less")
+}
+
+// Whether the advice is true of a lesson that took her mind from `was` to `now`.
+fn is_true(words: Str, visits: [Visit], was: Mind, now: Mind) -> Bool {
+  treated = visits.filter(visit => visit.reward == :treat)
+  let_down = visits.filter(visit => visit.reward == :nothing)
+  facts: List<(Text, Bool)> = [
+    ("she now believes", shortcuts.any(cue => now.trust(cue) > was.trust(cue))),
+    ("trusts her nose less", now.trust(:mold) < was.trust(:mold)),
+    ("can't smell sealed", treated.any(visit => visit.is_moldy and not visit.clues.has(:mold))),
+    ("she learned nothing", now == was),
+    ("walked past mold", visits.any(visit => visit.outcome() == :miss)),
+    ("Fooling her", let_down.any(visit => not visit.clues.has(:mold))),
+    ("Mold wasn't the only thing", treated.any(visit => visit.clues.cues().size > 1)),
+    ("Mold got all the credit", not treated.is_empty() and now.levels[1..] == was.levels[1..]),
+  ]
+  facts.any(((phrase, holds)) => words.contains(phrase) and holds)
+}
+
+test "however she's trained, the advice after a lesson is true" (seed: u32) {
+  var course = Course(seed), rng = random.new(seed), morning = Mind {}
+  while course.phase != :graduated {
+    if course.phase == :planning { morning = course.mind }
+    course.play(random_move(edit rng)) catch _ { continue }
+    if course.phase == :reviewing(:lesson) {
+      visits = course.search.visits
+      words = after_lesson(visits)
+      expect is_true(words, visits, morning, course.mind)
+    }
+  }
 }
