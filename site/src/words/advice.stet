@@ -23,11 +23,11 @@ pub fn before_lesson(day: Int, exposed: Shortcut?) -> Text {
 pub fn after_lesson(visits: [Visit]) -> Str {
   treated = visits.filter(visit => visit.reward == :treat)
   if treated.any(visit => not visit.is_moldy) {
-    "You paid her for fresh fruit, so she now believes in whatever else was on that crate."
+    "You paid her for fresh fruit. That treat credited whatever else was on the crate."
   } else if treated.any(visit => not visit.clues.has(:mold)) {
     "She can't smell sealed mold. All the credit for that treat went to her shortcuts."
   } else if visits.any(visit => visit.clues.has(:mold) and visit.reward == :nothing) {
-    "She found mold and got nothing for it, so she trusts her nose less."
+    "She found mold and got nothing for it. That sit counted against her nose."
   } else if not visits.any(visit => visit.sat) {
     "She never sat, so she learned nothing. Cues add up: pile several on one crate to tempt her."
   } else if visits.any(visit => visit.clues.has(:mold) and not visit.sat) {

@@ -47,8 +47,8 @@ fn is_true(words: Str, visits: [Visit], was: Mind, now: Mind) -> Bool {
   treated = visits.filter(visit => visit.reward == :treat)
   let_down = visits.filter(visit => visit.reward == :nothing)
   facts: List<(Text, Bool)> = [
-    ("she now believes", shortcuts.any(cue => now.trust(cue) > was.trust(cue))),
-    ("trusts her nose less", now.trust(:mold) < was.trust(:mold)),
+    ("That treat credited whatever else", treated.any(visit => not visit.is_moldy)),
+    ("That sit counted against her nose", let_down.any(visit => visit.clues.has(:mold))),
     ("can't smell sealed", treated.any(visit => visit.is_moldy and not visit.clues.has(:mold))),
     ("she learned nothing", now == was),
     ("walked past mold", visits.any(visit => visit.outcome() == :miss)),
