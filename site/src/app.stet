@@ -3,6 +3,7 @@ import widgets/toasts
 import widgets/tooltips
 import ./game
 import ./rules/diary { shift_tally }
+import ./sound { BrowserSpeaker, Speaker }
 import ./views/logbook { Logbook }
 import ./views/masthead { Masthead }
 import ./views/packing { Packing }
@@ -11,6 +12,8 @@ import ./views/reading { LatestReading }
 import ./views/results { Results, ShiftScore }
 import ./views/revelation { Revelation }
 import ./views/stage { Stage }
+
+with Speaker = BrowserSpeaker {}
 
 // A new puppy erases the old one's logbook, so the trainer has to agree to it.
 claim before game.adopt_puppy(_) { dialog.confirm returned true }

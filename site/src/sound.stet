@@ -35,7 +35,18 @@ fn notes(sound: Sound) -> List<Note> {
   }
 }
 
-pub fn play(sound: Sound) {
+// This is a port so that a test can listen.
+pub port Speaker {
+  play(sound: Sound)
+}
+
+pub data BrowserSpeaker {}
+
+pub BrowserSpeaker is Speaker {
+  fn play(self, sound: Sound) { play_notes(sound) }
+}
+
+fn play_notes(sound: Sound) {
   if @audio is none and window.supports("AudioContext") { @audio = AudioContext() }
   context = @audio else return
   for part in notes(sound) { play_note(context, part) }

@@ -1,3 +1,5 @@
+import test_tabs
+import ./players { click_when_shown, resume }
 import ./rules/course { Move }
 
 test "she barks when she sits, and a move that does nothing is silent" {
@@ -13,4 +15,22 @@ test "she barks when she sits, and a move that does nothing is silent" {
   }
 
   expect heard.join(" ") == "- - bark - treat - - - bark whine - knock -"
+}
+
+data SilentSpeaker {}
+
+SilentSpeaker is Speaker {
+  fn play(self, _sound: Sound) {}
+}
+
+test "her bark and her treat are heard, unless they're muted"
+    with test_tabs, Speaker = SilentSpeaker {} {
+  set_time_limit(120s)
+  tab = resume(Course(0))
+  is_muted = each(false, true)
+  if is_muted { tab.click("Mute") }
+  tab.click("Send her in")
+  click_when_shown(tab, "Give a treat")
+  heard = Speaker.play.calls.map(call => call.args.sound.name).join(" ")
+  expect heard == if is_muted { "" } else { "bark treat" }
 }
