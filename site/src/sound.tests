@@ -1,6 +1,7 @@
-import test_tabs
-import ./players { click_when_shown, resume }
+import test_tabs { wait }
+import ./players { click_when_shown, resume, wait_for }
 import ./rules/course { Move }
+import ./rules/trainers { after_first_lesson }
 
 test "she barks when she sits, and a move that does nothing is silent" {
   var course = Course(0), heard = List<Text>()
@@ -33,4 +34,20 @@ test "her bark and her treat are heard, unless they're muted"
   click_when_shown(tab, "Give a treat")
   heard = Speaker.play.calls.map(call => call.args.sound.name).join(" ")
   expect heard == if is_muted { "" } else { "bark treat" }
+}
+
+test "a page that opens during a search is silent until it's first used"
+    with test_tabs, Speaker = SilentSpeaker {} {
+  set_time_limit(120s)
+  var course = after_first_lesson(0)
+  for move in [Move.go_on, Move.guess(:tape)] { course.play(move) }
+  tab = resume(course)
+  wait_for(tab, "Caught! She has been following blue tape.")
+  expect Speaker.play.calls.size == 0
+
+  tab.click("Show him out")
+  wait(1s)
+  tab.click("Send her in")
+  wait_for(tab, "Give a treat")
+  expect Speaker.play.calls.size == 1
 }
