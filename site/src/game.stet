@@ -8,7 +8,7 @@ import ./rules/puppy { Puppy }
 import ./scene/floor_plan { crate_x }
 import ./scene/motion { Motion }
 import ./settings
-import ./sound { Speaker }
+import ./sound
 
 pub var motion = Motion()
 var latest_packed: Place? = none
@@ -87,7 +87,7 @@ pub fn play_without_panning(move: Move) {
   if not is_played {
     if move != :sniff { report_other_tab() }
   } else if settings.has_sound and sound.for_change(before, @current) is some(noise) {
-    Speaker.play(noise)
+    sound.play(noise)
   }
 }
 

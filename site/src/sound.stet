@@ -7,8 +7,14 @@ pub type Sound = bark | treat | whine | knock | fanfare
 // A tone that slides from one pitch to another. Times are in seconds.
 data Note { start: F64, length: F64, from: F64, to: F64 }
 
-// A browser allows sound only after a click or a key press, so this is made for the first note.
 var audio: AudioContext? = none
+
+// Until the first click or key press, a browser holds sounds back, and then plays them all at once.
+pub fn play(sound: Sound) {
+  is_held_back =
+    window.supports("UserActivation") and not window.navigator.user_activation.has_been_active
+  if not is_held_back { Speaker.play(sound) }
+}
 
 pub fn for_change(before: Course, after: Course) -> Sound? {
   if after.phase != before.phase and after.phase == :knock { return :knock }
