@@ -119,11 +119,25 @@ pub fn Course.next_clues(self) -> Clues? {
 
 pub fn Course.next_wag(self) -> Int? { @mind.wag(try @next_clues()) }
 
-// A move that doesn't belong to the phase, such as a second click on a button, does nothing.
+// Whether this is a move that takes the course on from where it is.
+spec fn Course.awaits(self, move: Move) -> Bool {
+  match @phase {
+    :planning => move == :send_in
+    :searching(_) => if @is_begging() { move is :answer(_) } else { move == :sniff }
+    :reviewing(_) => move == :go_on
+    :knock => move is :guess(_)
+    :graduated => false
+  }
+}
+
 pub fn Course.play(edit self, move: Move) {
   claim never panics
   claim if fails { identical(self, old self) }
   claim if @day != old @day { @phase == :planning }
+
+  // Repacking changes only the layout. Any other move that isn't awaited, such as a second click on
+  // a button, does nothing.
+  claim if not old @awaits(move) { identical(self, Course { ..old self, layout: @layout }) }
 
   // A move is refused only for want of supplies.
   claim fails == match (old @phase, move) {
