@@ -130,10 +130,22 @@ spec fn Course.awaits(self, move: Move) -> Bool {
   }
 }
 
+// How far the course has got. A row counts 16, which leaves room for six sniffs and six answers.
+spec fn Course.progress(self) -> Int {
+  16 * @diary.size + match @phase {
+    :reviewing(_) => 0
+    :planning | :knock | :graduated => 1
+    :searching(_) => 2 * @search.visits.size + if @is_begging() { 2 } else { 3 }
+  }
+}
+
 pub fn Course.play(edit self, move: Move) {
   claim never panics
   claim if fails { identical(self, old self) }
   claim if @day != old @day { @phase == :planning }
+
+  // An awaited move always gets somewhere.
+  claim if old @awaits(move) { @progress() > old @progress() }
 
   // Repacking changes only the layout. Any other move that isn't awaited, such as a second click on
   // a button, does nothing.
@@ -294,6 +306,20 @@ fn Course.sleep(edit self) {
   @phase = :planning
   @day += 1
   if @puppy.mishap_before(@day) is some(mishap) { mishap.spoil(edit @mind) }
+}
+
+// The game can't get stuck or go on forever. Until it's over, some move is awaited, and each of
+// those adds to a progress that has a limit.
+pub proof fn always_reaches_its_end(course: Course) {
+  claim (course.phase != :graduated) == any move: Move { course.awaits(move) }
+  claim 0 <= course.progress() <= 16 * 15 + 1
+
+  prove course.phase == :graduated
+    or course.awaits(:send_in)
+    or course.awaits(:sniff)
+    or course.awaits(:answer(:treat))
+    or course.awaits(:go_on)
+    or course.awaits(:guess(:tape))
 }
 
 // She can't be trained into a corner. On any morning, whatever she has learned, the day's supplies
