@@ -80,6 +80,21 @@ test "with well-designed lessons, a puppy with any habit can be perfect" {
   expect diary.shift_tally(course.diary) == Tally { finds: 7, correct_passes: 11 }
 }
 
+// Her habit and the guard's two props are all that makes one puppy harder than another. The coach
+// searches at random, so it may need a second puppy of the same kind.
+test "each of the 36 kinds of puppy can be top dog" {
+  set_time_limit(120s)
+  var kinds = Set<(Cue, Cue, Cue)>(), won = Set<(Cue, Cue, Cue)>()
+  for seed in 0..500 {
+    puppy = Puppy(u32(seed))
+    kind: (Cue, Cue, Cue) = (puppy.habit, puppy.mishaps[0].prop, puppy.mishaps[1].prop)
+    kinds.add(kind)
+    if not won.has(kind) and coached(u32(seed), 9).grade() == :top_dog { won.add(kind) }
+  }
+
+  expect (kinds.size, won.size) == (36, 36)
+}
+
 test "she's graded only at the end, and on all three pallets" {
   expect drilled(2, 8).grade() is none
   expect drilled(2, 9).grade() == :office_dog
