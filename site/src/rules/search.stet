@@ -3,7 +3,7 @@ import json { Json }
 import ./crates { Place, Row, row_size }
 import ./cues { Clues, Cue }
 import ./mind { Mind }
-import ./tally { Reward, Tally, Visit }
+import ./tally { Outcome, Reward, Tally, Visit }
 
 pub type Search { pub readonly row: Row, pub readonly visits: List<Visit> }
   // Each crate that she has reached has one visit, which is judged by what's really in the crate.
@@ -33,7 +33,13 @@ pub fn Search.new(take row: Row) -> Search { Search { row, visits: [] } }
 // This is none once she has searched the whole row.
 pub fn Search.next_place(self) -> Place? { Place.of(@visits.size) }
 
-pub fn Search.tally(self) -> Tally { Tally(@visits) }
+pub fn Search.tally(self) -> Tally {
+  claim every outcome: Outcome {
+    result.count(outcome) == @visits.count(visit => visit.outcome() == outcome)
+  }
+
+  Tally(@visits)
+}
 
 pub fn Search.sniff(edit self, mind: Mind) {
   claim identical(@row, old @row)
