@@ -6,6 +6,15 @@ Train a beagle to find moldy bananas, and discover which accidental clue she has
     stet test           # the page tests need Chromium
     stet prove
 
+## Questions for the owner
+
+The spec doesn't settle these.
+
+- **Should a save that can't be read be announced?** You now get a new puppy without a word. The first move puts the old text under the key `course.unread`, which the page never reads. It could say what happened, and offer the text as a file.
+- **Should an edited save be refused?** One that breaks no claim is played, so a player can give their own dog a perfect nose. Refusing it would mean replaying the logbook, and then any retuning of the rules would refuse honest saves too.
+- **Should a dog be hired who misses mold?** A miss counts the same as a false alarm, so she can walk past two of the shift's seven moldy crates and get her vest. Misses could count for more.
+- **Should the main button always take the focus?** If she sits just as you press Enter on Mute or Hurry, that answers her instead. It could leave the focus alone, but Enter would then stop working after a click on one of those.
+
 ## How to play
 
 You have nine lessons before her first shift. Each day, pack six crates from four spoons of mold and five props, using the controls under them or by clicking a crate. Send her in, and when she sits, choose whether she gets a treat.
@@ -16,11 +25,11 @@ You have nine lessons before her first shift. Each day, pack six crates from fou
 
 She arrives with a secret habit, and the night guard gives her two more. An inspector calls three times, asks you to name her favorite shortcut, and tests it. On her shift she searches 18 crates. With no mistakes she's top dog, with up to two she's hired, and with up to five she's on probation. Then a chart shows what she was really thinking.
 
-The game is saved in the browser, and tabs share it.
+The game is saved in the browser, and tabs share it. If a tab has missed another's moves, a move there only brings it up to date.
 
 ## What's proved
 
-These hold for every puppy and every sequence of moves. They stop at the game's values: no claim says what the page draws, or which move a button makes.
+These hold for every puppy and every sequence of moves. All but the last stop at the game's values: no claim says what the page draws, or which move a button makes.
 
 - **She never reads the answer.** Whether she sits is decided from her trust and a crate's clues: its smell, its props and whether it's last. She treats sealed mold exactly as she does fresh fruit, and her trust in a cue that isn't there makes no difference.
 - **Her wag is honest.** The wag that's recorded at a crate is the total of her trust, at that moment, in the cues there, with a speck counting two thirds. She sat if it's 60 or more, and otherwise she didn't.
@@ -31,7 +40,9 @@ These hold for every puppy and every sequence of moves. They stop at the game's 
 - **She can't be trained into a corner where she'll never sit.** On any morning, whatever she has learned, the day's supplies will pack a rotten crate that she sits for. And some state of mind gets every unsealed crate right. That doesn't say that there are days enough left to reach it.
 - **A lesson searches the row that you laid out.** A change to the layout alters only what you asked, and is refused just when it would need more than the day's supplies.
 - **The course keeps its timetable,** with no row skipped or repeated: nine lessons, inspections on day 1, on one of days 4 to 6 and on day 7 or 8, and then three pallets. Her grade counts those pallets' 18 crates and no others, with the limits given above.
+- **The game can't get stuck or go on forever.** Until she's graded, there's always a move that takes the course on, and it has room for only so many. Any other move changes nothing but the layout that's being planned.
 - **No move panics,** in any game that can be played or loaded. Nor does making a puppy, or working out the prompt's words, the chart's data or where she walks.
+- **A new puppy is adopted only after you've said yes.** That nothing else saves over your game is only tested.
 
 ## What's checked as it runs
 
@@ -39,13 +50,13 @@ A save is tested against its types' claims whenever it's read. If it can't be de
 
 ## What's only tested
 
-- That a course reaches its end, and can be won. A trainer who can see her trust gets a perfect shift from five puppies, one with each habit. Repeating the first day's row never gets her hired, and nor does any shortcut that she'd still sit for.
+- That a course can be won. A trainer who can see her trust gets a perfect shift with each of the 36 combinations of her habit and the guard's props. Repeating the first day's row never gets her hired, and nor does any shortcut that she'd still sit for.
 - That her habit and the guard's two props all differ, and that she's perfect on the first day's row.
-- That the chart has the minds that she really had, however she's trained.
+- That the chart has the minds that she really had, and that the advice after a lesson is true, however she's trained.
 - That a game saved by the first release can still be finished.
-- What the page shows: the words, figures, logbook, bars and chart, the ending for each grade, and a few pixels of the props, fruit, lids, meters, thought bubble, vest and confetti. Also reloads, two tabs, double clicks, full storage, damaged saves and a phone's width.
+- What the page shows: the words, figures, logbook, bars and chart, the ending for each grade, and a few pixels of the props, fruit, lids, meters, thought bubble, vest and confetti. Also reloads, two tabs, double clicks, full storage, damaged saves, taps on a phone, and that she stays in sight in seven sizes of window.
 
-The rest of the artwork was checked by eye. Which sound goes with which move is tested, but nobody has listened to them.
+The rest of the artwork was checked by eye. Which sound goes with which move is tested, and so is the silence while muted or before the first click, but nobody has listened to them.
 
 ## Decisions
 
