@@ -1,6 +1,6 @@
 import json
 import test_tabs { open_blank_tab, open_tab }
-import ./players { headline, resume, saved_course }
+import ./players { click_when_shown, headline, resume, saved_course }
 import ./rules/trainers { after_first_lesson, drilled }
 import ./words/narration
 
@@ -58,4 +58,19 @@ test "opening the page saves the puppy that it shows, but never over anything el
   } else {
     expect tab.stored(:local, "course") == stored
   }
+}
+
+test "a first puppy can be trained and replaced when nothing can be saved" {
+  set_time_limit(120s)
+  tab = open_blank_tab()
+  tab.set_frame_rate(5)
+  tab.set_storage_full(true)
+  tab.visit("/")
+  greeting = headline(tab)
+  tab.click("Send her in")
+  click_when_shown(tab, "Give a treat")
+  tab.click("New puppy")
+  tab.click("Start over")
+  expect headline(tab).starts_with("Meet ") and headline(tab) != greeting
+  expect tab.stored(:local, "course") is none
 }

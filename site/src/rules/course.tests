@@ -135,6 +135,25 @@ test "a game that the first release saved can still be finished" {
   expect diary.shift_tally(course.diary) == Tally { finds: 7, false_alarms: 8, correct_passes: 3 }
 }
 
+test "a real save with any digit changed is refused, or can be finished" (pick: u16, digit: u8) {
+  set_time_limit(120s)
+  var bytes = List<u8>(), digits_at = List<Int>()
+  for at, byte in first_release_save {
+    bytes.push(byte)
+    if byte.is_digit() { digits_at.push(at) }
+  }
+
+  bytes[digits_at[pick % digits_at.size]] = '0' + digit % 10
+  var course = json.try_decode<Course>(bytes.utf8_lossy()) else {
+    expect bytes != first_release_save
+    return
+  }
+
+  finish_day(edit course)
+  score = diary.shift_tally(course.diary)
+  expect course.phase == :graduated and score.right() + score.mistakes() == 18
+}
+
 test "a save with the wrong day or phase is refused, unless it still leads to a whole course" {
   set_time_limit(120s)
   sound = each(Course(0), begging_puppy(), after_first_lesson(0), drilled(0, 8), drilled(0, 9))
