@@ -1,7 +1,7 @@
 import json
 import test_tabs { open_blank_tab, open_tab }
 import ./players { click_when_shown, headline, resume, saved_course }
-import ./rules/trainers { after_first_lesson, drilled }
+import ./rules/trainers { after, after_first_lesson, drilled }
 import ./words/narration
 
 with test_tabs
@@ -12,11 +12,6 @@ test "agreeing to part with one puppy doesn't erase another" {
   tab.store(:local, "course", json.encode(drilled(1, 5)))
   tab.click("Start over")
   expect saved_course(tab).day == 6
-}
-
-fn after(take course: Course, moves: [Move]) -> Course {
-  for move in moves { course.play(move) }
-  course
 }
 
 // A tab that the browser has frozen doesn't hear of other tabs' moves.

@@ -4,6 +4,11 @@ import ./course { Course, Move }
 import ./crates { Contents, Place, row_size }
 import ./cues { props, shortcuts }
 
+pub fn after(take course: Course, moves: [Move]) -> Course {
+  for move in moves { course.play(move) }
+  course
+}
+
 // Lets her search to the end of the row, with a treat for each find and none for a false alarm.
 pub fn finish_row(edit course: Course) {
   while course.phase is :searching(_) {
