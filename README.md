@@ -13,7 +13,6 @@ The spec doesn't settle these.
 - **Should a save that can't be read be announced?** You now get a new puppy without a word. The first move puts the old text under the key `course.unread`, which the page never reads. It could say what happened, and offer the text as a file.
 - **Should an edited save be refused?** One that breaks no claim is played, so a player can give their own dog a perfect nose. Refusing it would mean replaying the logbook, and then any retuning of the rules would refuse honest saves too.
 - **Should a dog be hired who misses mold?** A miss counts the same as a false alarm, so she can walk past two of the shift's seven moldy crates and get her vest. Misses could count for more.
-- **Should the main button always take the focus?** If she sits just as you press Enter on Mute or Hurry, that answers her instead. It could leave the focus alone, but Enter would then stop working after a click on one of those.
 
 ## How to play
 
@@ -54,6 +53,7 @@ A save is tested against its types' claims whenever it's read. If it can't be de
 - That her habit and the guard's two props all differ, and that she's perfect on the first day's row.
 - That the chart has the minds that she really had, and that the advice after a lesson is true, however she's trained.
 - That a game saved by the first release can still be finished.
+- Who has the focus when she sits or finishes a row, from each control that Tab reaches, and after mixes of keys, clicks, taps and dialogs.
 - What the page shows: the words, figures, logbook, bars and chart, the ending for each grade, and a few pixels of the props, fruit, lids, meters, thought bubble, vest and confetti. Also reloads, two tabs, double clicks, full storage, damaged saves, taps on a phone, and that she stays in sight in seven sizes of window.
 
 The rest of the artwork was checked by eye. Which sound goes with which move is tested, and so is the silence while muted or before the first click, but nobody has listened to them.
@@ -63,6 +63,7 @@ The rest of the artwork was checked by eye. Which sound goes with which move is 
 - If shortcuts are tied, the inspector tests the one that's listed first, and a guess of any of them is right.
 - Some crate has to come last, so that cue is in every inspection, on a bare crate of fresh fruit.
 - The first inspection is always on day 1. The other two vary with the puppy.
+- Nothing that she does takes the focus from a control outside the prompt that you reached by the keyboard. It stays there when she sits and when she finishes a row, and Tab still reaches the prompt's buttons. Otherwise the main button takes the focus, also after a click or a tap on Mute or Hurry, even one that you had tabbed to. A dialog gives the focus back as it found it, however you close it.
 
 ## The code
 

@@ -1,5 +1,6 @@
 // Says what's happening, and offers what can be done about it.
 import icons { Icon }
+import ../focus
 import ../game
 import ../rules/course { Course, Move }
 import ../rules/cues { shortcuts }
@@ -33,8 +34,10 @@ view Choices(course: Course) {
     }
     :searching(_) => if course.is_begging() {
       is_find = course.search.visits.last()?.is_moldy == true
-      <Choice move={:answer(:nothing)} is_main={not is_find}>"No treat"</Choice>
-      <Choice move={:answer(:treat)} is_main={is_find}>
+
+      // A tab can catch up from one sit to another, and the keys then make these appear afresh.
+      <Choice key={is_find} move={:answer(:nothing)} is_main={not is_find}>"No treat"</Choice>
+      <Choice key={is_find} move={:answer(:treat)} is_main={is_find}>
         <Icon name={icons.bone}/>"Give a treat"
       </Choice>
     }
@@ -61,5 +64,15 @@ fn next_step(occasion: Occasion, day: Int) -> Str {
 }
 
 view Choice(move: Move, children: view(), is_main: Bool = false) {
-  <button class.primary={is_main} autofocus={is_main} on.click={game.play(move)}>children()</button>
+  // The buttons that follow a sit or a row appear in her time, perhaps just as Enter is pressed on
+  // another control. This isn't live, or the button would take the focus when the player moved on.
+  var leaves_focus = move is :answer(_) | :go_on and focus.is_keyboard_outside(".prompt")
+
+  <button
+    class.primary={is_main}
+    autofocus={is_main and not @leaves_focus}
+    on.click={game.play(move)}
+  >
+    children()
+  </button>
 }

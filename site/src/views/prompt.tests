@@ -135,6 +135,11 @@ const routes: List<(List<Step>, Text)> = [
   ([:tab_to("Mute"), :swipe], "Mute"),
   ([:click("Mute"), :press("tab")], "New puppy"),
   ([:click("Mute"), :press("tab"), :press("shift+tab")], "Mute"),
+  // This one leaves the page for the browser's own controls, and comes back.
+  (
+    [:click("How she thinks"), :press("escape"), :press("shift+tab"), :press("tab")],
+    "How she thinks",
+  ),
   ([:tab_to("How she thinks"), :press("enter"), :press("escape")], "How she thinks"),
   ([:tab_to("New puppy"), :press("enter"), :click("Cancel")], "New puppy"),
   ([:tab_to("How she thinks"), :press("enter")], "Got it"),
