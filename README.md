@@ -6,14 +6,6 @@ Train a beagle to find moldy bananas, and discover which accidental clue she has
     stet test           # the page tests need Chromium
     stet prove
 
-## Questions for the owner
-
-The spec doesn't settle these.
-
-- **Should a save that can't be read be announced?** You now get a new puppy without a word. The first move puts the old text under the key `course.unread`, which the page never reads. It could say what happened, and offer the text as a file.
-- **Should an edited save be refused?** One that breaks no claim is played, so a player can give their own dog a perfect nose. Refusing it would mean replaying the logbook, and then any retuning of the rules would refuse honest saves too.
-- **Should a dog be hired who misses mold?** A miss counts the same as a false alarm, so she can walk past two of the shift's seven moldy crates and get her vest. Misses could count for more.
-
 ## How to play
 
 You have nine lessons before her first shift. Each day, pack six crates from four spoons of mold and five props, using the controls under them or by clicking a crate. Send her in, and when she sits, choose whether she gets a treat.
@@ -64,6 +56,9 @@ The rest of the artwork was checked by eye. Which sound goes with which move is 
 - Some crate has to come last, so that cue is in every inspection, on a bare crate of fresh fruit.
 - The first inspection is always on day 1. The other two vary with the puppy.
 - Nothing that she does takes the focus from a control outside the prompt that you reached by the keyboard. It stays there when she sits and when she finishes a row, and Tab still reaches the prompt's buttons. Otherwise the main button takes the focus, also after a click or a tap on Mute or Hurry, even one that you had tabbed to. A dialog gives the focus back as it found it, however you close it.
+- A save that can't be read is never replaced without your being told. The page opens with "Your saved game couldn't be read, so here is a new puppy." That's in sight, covers no control and is announced to a screen reader. It stays, through reloads too, until the first move or a new puppy, and a move that's refused doesn't count. The old text then goes under the key `course.unread`, which the page never reads or offers as a file.
+- An edited save that breaks no claim is played. It's your own dog.
+- A miss costs the same as a false alarm. A hired dog can have missed specks, but never a rotten crate.
 
 ## The code
 
