@@ -25,6 +25,7 @@ main {
 h1 { margin: 0; font-size: 1.5rem; font-weight: 700; color: #24504f }
 
 .warehouse {
+  position: relative;
   overflow: clip;
   border-radius: 16px;
   background: var(--card);

@@ -11,6 +11,7 @@ import ./views/prompt { Prompt }
 import ./views/reading { LatestReading }
 import ./views/results { Results, ShiftScore }
 import ./views/revelation { Revelation }
+import ./views/save_notice { SaveNotice }
 import ./views/stage { Stage }
 
 with Speaker = BrowserSpeaker {}
@@ -22,6 +23,7 @@ view Page() {
   <main class="light">
     <Masthead course={game.current}/>
     <section class="warehouse" aria-label="The warehouse">
+      if game.has_lost_save { <SaveNotice/> }
       <Stage/>
       match game.current.phase {
         :planning => <Packing layout={game.current.layout}/>

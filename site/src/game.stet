@@ -17,6 +17,9 @@ var first_course = Course(random_seed())
 live saved = storage.slot("course", @first_course, on.outside_change: @latest_packed = none)
 pub live current = @saved.value
 
+// Whether the puppy that's showing stands in for a save that can't be read.
+pub live has_lost_save = @saved.is_unreadable and @saved.found is none
+
 // Each tab makes up a first puppy, and they only agree once one is saved. A save that can't be read
 // may be a later version's, so it stays until the first move.
 task save_first_puppy {

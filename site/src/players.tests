@@ -6,10 +6,14 @@ import ./scene/floor_plan
 
 // Opens the page with this game saved in the browser.
 pub fn resume(course: Course, window: (Int, Int) = (1280, 800)) -> BrowserTab {
+  open_with_save(json.encode(course), window: window)
+}
+
+pub fn open_with_save(text: Str?, window: (Int, Int) = (1280, 800)) -> BrowserTab {
   tab = open_blank_tab()
   tab.resize(window.0, window.1)
   tab.set_frame_rate(5)
-  tab.store(:local, "course", json.encode(course))
+  tab.store(:local, "course", text)
   tab.visit("/")
   tab
 }

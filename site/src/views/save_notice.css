@@ -1,0 +1,10 @@
+/* It hangs on the picture's wall, above the crates, so no control moves when it goes. */
+p {
+  position: absolute;
+  inset: 12px 12px auto;
+  z-index: 2;
+  width: fit-content;
+  margin: 0 auto;
+  font-weight: 600;
+  scroll-margin-top: 120px;
+}
