@@ -69,3 +69,13 @@ test "a first puppy can be trained and replaced when nothing can be saved" {
   expect headline(tab).starts_with("Meet ") and headline(tab) != greeting
   expect tab.stored(:local, "course") is none
 }
+
+const replaced_save = "Your saved game couldn't be read, so this one has taken its place."
+
+test "a save that goes bad while the page is open isn't replaced without a word" {
+  tab = resume(drilled(0, 2))
+  tab.store(:local, "course", "oops")
+  tab.click("Clear the row")
+  expect tab.stored(:local, "course.unread") == "oops" and saved_course(tab).day == 3
+  expect tab.is_visible(replaced_save)
+}
