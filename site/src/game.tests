@@ -1,5 +1,5 @@
 import json
-import test_tabs { open_blank_tab, open_tab }
+import test_tabs { open_blank_tab, open_tab, wait }
 import ./players { click_when_shown, headline, resume, saved_course }
 import ./rules/trainers { after, after_first_lesson, drilled }
 import ./words/narration
@@ -77,5 +77,28 @@ test "a save that goes bad while the page is open isn't replaced without a word"
   tab.store(:local, "course", "oops")
   tab.click("Clear the row")
   expect tab.stored(:local, "course.unread") == "oops" and saved_course(tab).day == 3
+  expect tab.is_visible(replaced_save)
+}
+
+test "whatever replaces a save that can't be read, the player is told, and it doesn't fade" {
+  set_time_limit(240s)
+  moves: List<(Course, List<Text>)> = [
+    (Course(0), ["Blue tape on crate 2", "Clear the row"]),
+    (Course(0), ["Send her in"]),
+    (after(Course(0), [:send_in]), []),  // Her next sniff is saved with no click.
+    (after(Course(0), [:send_in, :sniff, :sniff]), ["No treat"]),
+    (after_first_lesson(0), ["Call it a day"]),
+    (after(after_first_lesson(0), [:go_on]), ["Blue tape"]),
+    (Course(0), ["New puppy", "Start over"]),
+  ]
+  (shown, buttons) = moves[each(0..moves.size)]
+  tab = resume(shown, window: (390, 800))
+  tab.set_frame_rate(2)
+  tab.store(:local, "course", "oops", is_heard: each(true, false))
+  expect headline(tab) == narration.line(shown).title and not tab.screen().contains("a new puppy")
+
+  for button in buttons { tab.click(button) }
+  wait(12s)
+  expect tab.stored(:local, "course.unread") == "oops"
   expect tab.is_visible(replaced_save)
 }
