@@ -37,7 +37,7 @@ These hold for every puppy and every sequence of moves. All but the last stop at
 
 ## What's checked as it runs
 
-A save is tested against its types' claims whenever it's read. If it can't be decoded, or has something like a day that's off the timetable, a phase that doesn't follow from the logbook or a wag that contradicts a sit, you get a new puppy. The game isn't replayed, so an edit that breaks no claim, such as to her trust between lessons, is played as it stands.
+A save is tested against its types' claims whenever it's read. If it can't be decoded, or has something like a day that's off the timetable, a phase that doesn't follow from the logbook or a wag that contradicts a sit, you're told, and get a new puppy. The game isn't replayed, so an edit that breaks no claim, such as to her trust between lessons, is played as it stands.
 
 ## What's only tested
 
@@ -46,6 +46,7 @@ A save is tested against its types' claims whenever it's read. If it can't be de
 - That the chart has the minds that she really had, and that the advice after a lesson is true, however she's trained.
 - That a game saved by the first release can still be finished.
 - Who has the focus when she sits or finishes a row, from each control that Tab reaches, and after mixes of keys, clicks, taps and dialogs.
+- That you're told of a save that can't be read, and that the notice is in sight and covers no control in seven sizes of window. Its markup for screen readers is tested, but it hasn't been tried with one.
 - What the page shows: the words, figures, logbook, bars and chart, the ending for each grade, and a few pixels of the props, fruit, lids, meters, thought bubble, vest and confetti. Also reloads, two tabs, double clicks, full storage, damaged saves, taps on a phone, and that she stays in sight in seven sizes of window.
 
 The rest of the artwork was checked by eye. Which sound goes with which move is tested, and so is the silence while muted or before the first click, but nobody has listened to them.
@@ -57,6 +58,7 @@ The rest of the artwork was checked by eye. Which sound goes with which move is 
 - The first inspection is always on day 1. The other two vary with the puppy.
 - Nothing that she does takes the focus from a control outside the prompt that you reached by the keyboard. It stays there when she sits and when she finishes a row, and Tab still reaches the prompt's buttons. Otherwise the main button takes the focus, also after a click or a tap on Mute or Hurry, even one that you had tabbed to. A dialog gives the focus back as it found it, however you close it.
 - A save that can't be read is never replaced without your being told. The page opens with "Your saved game couldn't be read, so here is a new puppy." That's in sight, covers no control and is announced to a screen reader. It stays, through reloads too, until the first move or a new puppy, and a move that's refused doesn't count. The old text then goes under the key `course.unread`, which the page never reads or offers as a file.
+- If the save goes bad while the page is open, that tab keeps its dog. Its next move puts the text aside in the same way, and a toast that stays until it's dismissed says "Your saved game couldn't be read, so this one has taken its place."
 - An edited save that breaks no claim is played. It's your own dog.
 - A miss costs the same as a false alarm. A hired dog can have missed specks, but never a rotten crate.
 

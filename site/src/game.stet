@@ -49,7 +49,7 @@ pub fn adopt_puppy(parting: Puppy) {
     course = Course(random_seed())
   }
 
-  @saved.change(it => if it.puppy == parting { it = copy course })
+  change_save(it => if it.puppy == parting { it = copy course })
   if @current != course { return report_other_tab() }
   @motion = Motion()
   @latest_packed = none
@@ -97,11 +97,26 @@ pub fn play_without_panning(move: Move) {
 // A move is meant for the game that the trainer can see, and another tab may have saved a newer
 // one.
 fn play_if_unchanged(move: Move, shown: Course) -> Bool {
-  @saved.change(it => {
+  change_save(it => {
     if it != shown { return false }
     it.play(move)
     true
   })
+}
+
+// A save can go bad while the page is open, and the tab then plays on with the game that it has.
+fn change_save<R: Owned, E>(make_change: pure fn(edit Course) -> R fails E) -> R fails E {
+  was_told = @has_lost_save
+
+  // A tab that was frozen may not have heard.
+  @saved.read_again()
+  was_unreadable = @saved.is_unreadable
+  outcome = @saved.change(make_change)
+  if was_unreadable and not @saved.has_failed and not was_told {
+    toasts.show("Your saved game couldn't be read, so this one has taken its place.", duration: 0s)
+  }
+
+  outcome
 }
 
 pub fn pass_time(seconds: F64) {
