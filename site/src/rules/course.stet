@@ -6,7 +6,7 @@ import ./diary { Entry, Occasion, shift_tally, suits }
 import ./inspection
 import ./layout { Layout }
 import ./mind { Mind }
-import ./puppy { Puppy, is_spoiled, lesson_count }
+import ./puppy { Puppy, is_spoiled, is_untrained, lesson_count }
 import ./search { Search, continues, has_learned }
 import ./shift { Grade }
 import ./tally { Reward, Visit }
@@ -90,6 +90,7 @@ pub Course is Json
 
 pub fn Course.new(seed: u32) -> Course {
   claim never panics
+  claim is_untrained(result.mind, result.puppy.habit)
 
   puppy = Puppy(seed)
   layout = puppy.first_layout()

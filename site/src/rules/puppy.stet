@@ -48,8 +48,17 @@ fn shuffled_props(except: Shortcut, edit rng: random.Rng) -> List<Prop> {
   others
 }
 
+// She trusts her habit by 60, and each other cue, mold included, by 10.
+pub spec fn is_untrained(mind: Mind, habit: Shortcut) -> Bool {
+  every cue: Cue {
+    mind.trust(cue) == if cue == habit { 60 } else { 10 }
+  }
+}
+
 // She arrives knowing nothing about mold, and trusting her habit just enough to sit for it.
 pub fn Puppy.first_mind(self) -> Mind {
+  claim is_untrained(result, @habit)
+
   var mind = Mind {}
   mind.levels[Int(@habit)] = wag_to_sit
   mind

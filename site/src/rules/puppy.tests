@@ -8,6 +8,12 @@ test "every puppy is perfect on her old trainer's row, and can't find mold by it
   expect not puppy.first_mind().sits(Clues { smell: :strong })
 }
 
+test "Hazel arrives trusting the puddle by 60, and the other cues by 10" {
+  puppy = Puppy(614287)
+  expect puppy.name == "Hazel" and puppy.habit == :puddle
+  expect puppy.first_mind().levels == [10, 10, 10, 60, 10, 10]
+}
+
 test "her three secrets are all different" (seed: u32) {
   puppy = Puppy(seed)
   [first, second] = puppy.mishaps else panic("she should have two mishaps")
