@@ -35,10 +35,20 @@ const pallets: [Row; pallet_count] = [
 ]
 
 pub fn pallet(seed: u32, index: Int) -> Row {
+  // Her seed decides only the order.
+  claim is_permutation(result, pallets[index])
+
   var row = copy pallets[index]
   var rng = random.stream(seed, 2 + index)
   rng.shuffle(edit row[..row_size - 1])
   row
+}
+
+// Every puppy's shift has seven moldy crates, and she can smell them all.
+pub proof fn has_seven_to_find(seed: u32) {
+  spec crates = pallet(seed, 0)[..] + pallet(seed, 1)[..] + pallet(seed, 2)[..]
+  claim crates.count(crate => crate.contents != :fresh) == 7
+  claim every crate in crates { crate.contents != :sealed }
 }
 
 pub table Grade | title: Str     | remark: Str {

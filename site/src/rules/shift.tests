@@ -20,6 +20,11 @@ test "a good nose is perfect, and an untrained one finds nothing" (seed: u32) {
   expect work(Mind {}, seed) == Tally { misses: 7, correct_passes: 11 }
 }
 
+test "a good nose is perfect on Hazel's shift" {
+  good_nose = Mind { levels: [90, 10, 10, 10, 10, 10] }
+  expect work(good_nose, 614287) == Tally { finds: 7, correct_passes: 11 }
+}
+
 test "a dog who sits for any shortcut isn't hired" (any_mind: Mind, habit: Shortcut, seed: u32) {
   var mind = copy any_mind
   mind.levels[Int(habit)] = max(mind.trust(habit), 60)
