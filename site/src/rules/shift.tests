@@ -1,4 +1,4 @@
-import ./cues { Shortcut }
+import ./cues { Clues, Shortcut }
 import ./mind { Mind }
 import ./search { Search }
 import ./tally { Visit }
@@ -29,6 +29,10 @@ test "a dog who sits for any shortcut isn't hired" (any_mind: Mind, habit: Short
   var mind = copy any_mind
   mind.levels[Int(habit)] = max(mind.trust(habit), 60)
   expect grade(work(mind, seed)) is :probation | :office_dog
+}
+
+test "a dog who would miss a rotten crate isn't hired" (mind: Mind, seed: u32) {
+  expect mind.sits(Clues { smell: :strong }) or grade(work(mind, seed)) is :probation | :office_dog
 }
 
 test "misses and false alarms both count against her grade" {

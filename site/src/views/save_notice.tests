@@ -38,6 +38,14 @@ test "a first visit and a good save get no notice" {
   expect not tab.screen().contains("couldn't be read")
 }
 
+test "an edited save that breaks no claim is played, with no notice" {
+  set_time_limit(120s)
+  tab = open_with_save(json.encode(drilled(0, 0)).replace("[10,60,", "[100,60,"))
+  expect not tab.is_visible(notice)
+  tab.click("Send her in")
+  expect headline(tab) == "Mabel is on the case…" and saved_course(tab).mind.trust(:mold) == 100
+}
+
 test "a screen reader is told, whatever is wrong with the save" {
   set_time_limit(120s)
   good = json.encode(drilled(0, 2))
