@@ -26,11 +26,13 @@ These hold for every puppy and every sequence of moves. All but the last stop at
 - **Her wag is honest.** The wag that's recorded at a crate is the total of her trust, at that moment, in the cues there, with a speck counting two thirds. She sat if it's 60 or more, and otherwise she didn't.
 - **Inspections test the misleading cue that she trusts most,** whatever you guess. That cue is in the row, and only on fresh fruit. There's mold to find, none of it sealed, no other prop is out, and the last crate is bare fresh fruit. She has a false alarm there if, and only if, she trusts that cue by 60 or more. A guess is right if no shortcut is trusted more.
 - **Every crate searched is exactly one find, miss, false alarm or correct pass.** Each crate that she reaches has one visit, judged by what's really in it, and the four counts add up to the visits. No later move rewrites a visit, except to add your answer, once. A finished row goes into the logbook once, with all six, and never changes there.
+- **Every puppy arrives trusting her habit by 60,** and each other cue, mold included, by 10.
 - **A treat adds 8 to every cue present, and no treat takes 12,** within 10 to 100, whatever is in the crate. No other cue moves. She waits at a sit in a lesson until it's answered.
 - **Only the guard teaches her anything else.** Before days 4 and 7, he adds 56 to one prop, up to 100. Other nights, inspections and her shift change nothing.
 - **She can't be trained into a corner where she'll never sit.** On any morning, whatever she has learned, the day's supplies will pack a rotten crate that she sits for. And some state of mind gets every unsealed crate right. That doesn't say that there are days enough left to reach it.
 - **A lesson searches the row that you laid out.** A change to the layout alters only what you asked, and is refused just when it would need more than the day's supplies.
 - **The course keeps its timetable,** with no row skipped or repeated: nine lessons, inspections on day 1, on one of days 4 to 6 and on day 7 or 8, and then three pallets. Her grade counts those pallets' 18 crates and no others, with the limits given above.
+- **Every puppy's shift has seven moldy crates, and none is sealed,** so a good nose can be perfect. Her seed decides only the order of each pallet's crates.
 - **The game can't get stuck or go on forever.** Until she's graded, there's always a move that takes the course on, and it has room for only so many. Any other move changes nothing but the layout that's being planned.
 - **No move panics,** in any game that can be played or loaded. Nor does making a puppy, or working out the prompt's words, the chart's data or where she walks.
 - **A new puppy is adopted only after you've said yes.** That nothing else saves over your game is only tested.
@@ -41,7 +43,7 @@ A save is tested against its types' claims whenever it's read. If it can't be de
 
 ## What's only tested
 
-- That a course can be won. A trainer who can see her trust gets a perfect shift with each of the 36 combinations of her habit and the guard's props. Repeating the first day's row never gets her hired, and nor does any shortcut that she'd still sit for.
+- That a course can be won. A trainer who can see her trust gets a perfect shift with each of the 36 combinations of her habit and the guard's props. Repeating the first day's row never gets her hired, and nor does any shortcut that she'd still sit for, or a nose that would miss a rotten crate.
 - That her habit and the guard's two props all differ, and that she's perfect on the first day's row.
 - That the chart has the minds that she really had, and that the advice after a lesson is true, however she's trained.
 - That a game saved by the first release can still be finished.
@@ -64,6 +66,6 @@ The rest of the artwork was checked by eye. Which sound goes with which move is 
 
 ## The code
 
-In site/src, rules/ is the game, with no vars or views. words/ has what the page says, scene/ has the drawing and her movement, and views/ has the markup. game.stet joins them and saves.
+In site/src, rules/ is the game, with no vars or views. words/ has what the page says, scene/ has the drawing and her movement, and views/ has the markup. game.stet joins them and saves, and focus.stet knows whether the keyboard put the focus where it is.
 
-It uses Stet's look, icons, dialog, toasts, tooltips and data table. It leaves out extra/sortable, since the six places are fixed and are repacked where they stand. It leaves out widgets/shortcuts, since the main button takes the focus and Enter presses it.
+It uses Stet's look, icons, dialog, toasts, tooltips and data table. It leaves out extra/sortable, since the six places are fixed and are repacked where they stand. It leaves out widgets/shortcuts, since the main button takes the focus and Enter presses it. The notice that comes with a new puppy isn't a toast, since it has to go at the first move, and mustn't cover a control.
