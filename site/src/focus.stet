@@ -1,5 +1,5 @@
-// Whether the player has put the focus somewhere by the keyboard. A page doesn't hear every key that
-// moves it, such as a screen reader's, so any move that wasn't a click or a tap counts.
+// Whether the player has put the focus somewhere by the keyboard. A page doesn't hear every key
+// that moves it, such as a screen reader's, so any move that wasn't a click or a tap counts.
 // `:focus-visible` wouldn't do, since it can be true of a control that was clicked.
 import browser
 
@@ -16,6 +16,7 @@ task follow_clicks {
       @clicked = target.closest("button, select, [tabindex]")
     }
   })
+
   document.on_focusin(event => {
     if target_on_page(event) is some(target) and @clicked != target { @clicked = none }
   })

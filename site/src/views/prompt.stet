@@ -68,7 +68,8 @@ view Choice(move: Move, children: view(), is_main: Bool = false) {
   // another control. This isn't live, or the button would take the focus when the player moved on.
   var leaves_focus = move is :answer(_) | :go_on and focus.is_keyboard_outside(".prompt")
 
-  // A screen reader may skip an alert that's there as the page opens, but it reads the focused button.
+  // A screen reader may skip an alert that's there as the page opens, but it reads the focused
+  // button.
   <button
     class.primary={is_main}
     autofocus={is_main and not @leaves_focus}
