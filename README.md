@@ -18,6 +18,25 @@ She arrives with a secret habit, and the night guard gives her two more. An insp
 
 The game is saved in the browser, and tabs share it. If a tab has missed another's moves, a move there only brings it up to date.
 
+### The notebook
+
+Until she's graded, "What she trusts" shows the range that each trust lies in. It's kept up crate by crate, by these rules alone. It never goes back over earlier wags, and knows nothing of how puppies arrive.
+
+- Every cue starts at 10–100.
+- A wag, in any row, narrows each cue there to the lowest and highest trust that could give it, with every cue there inside its range. So a cue alone on a crate is measured.
+- Your answer to a sit moves both ends for those cues, up 8 or down 12, within 10 to 100.
+- The guard raises the top of all four props by 56, up to 100.
+- When an inspection's row ends, each shortcut's top is capped at the trust that he reports for the tested cue. If your guess was right, ties included, he shows you his clipboard, which pins down all six.
+- In an edited save, a wag that can't fit sends that crate's cues back to 10–100. So does a cap, for a range that it would empty.
+
+### The forecast
+
+While you lay out a lesson, each crate shows the range of her wag there: "Will sit" if it's all 60 or more, "Will walk on" if it's all under 60, and otherwise "Might sit". It supposes a treat for each find and none for a false alarm. After "Will sit", later crates use that crate's cues as the answer would move them, and after "Might sit" those ranges cover both moved and unmoved. It never changes the notebook.
+
+### The evidence
+
+The logbook marks each sit in a lesson with its treat or lack of one, and gives each inspection its day and tested cue. The closing chart labels each line, and draws lines that run together side by side.
+
 ## What's proved
 
 These hold for every puppy and every sequence of moves. All but the last stop at the game's values: no claim says what the page draws, or which move a button makes.
