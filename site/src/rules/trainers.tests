@@ -1,8 +1,9 @@
 // Trainers who play the game for the other tests.
+import json
 import random
 import ./course { Course, Move }
 import ./crates { Contents, Place, row_size }
-import ./cues { props, shortcuts }
+import ./cues { Shortcut, props, shortcuts }
 
 pub fn after(take course: Course, moves: [Move]) -> Course {
   for move in moves { course.play(move) }
@@ -23,6 +24,34 @@ pub fn after_first_lesson(seed: u32) -> Course {
   course.play(:send_in)
   finish_row(edit course)
   course
+}
+
+pub fn after_row(take course: Course, moves: [Move]) -> Course {
+  course = after(course, moves)
+  finish_row(edit course)
+  course
+}
+
+// Mabel, who follows blue tape, at the end of her first inspection's row.
+pub fn mabel_inspected(guess: Shortcut) -> Course {
+  after_row(after_first_lesson(0), [:go_on, :guess(guess)])
+}
+
+// Her second morning after a wrong guess, with a row that works on the tape.
+pub fn mabel_on_day_two() -> Course {
+  moves: List<Move> = [
+    :go_on, :clear, :toggle(0, :tape), :toggle(1, :tape), :pack(2, :sealed), :toggle(2, :tape),
+    :pack(3, :speck), :toggle(3, :sandwich), :pack(4, :rotten),
+  ]
+  after(mabel_inspected(:puddle), moves)
+}
+
+// The same morning, in a save that's edited so that she trusts tape by 30 and not 76. The first
+// crate has tape and the puddle.
+pub fn mabel_edited() -> Course {
+  text = json.encode(after(mabel_inspected(:puddle), [:go_on]))
+  edited = text.replace(`[26,76,18,10,18,10]},"day":2`, `[26,30,18,10,18,10]},"day":2`)
+  after(json.decode<Course>(edited), [:clear, :toggle(0, :tape), :toggle(0, :puddle)])
 }
 
 // Plays on to the next morning, or to the end. This trainer always blames the blue tape.
