@@ -3,12 +3,13 @@ import widgets/toasts
 import widgets/tooltips
 import ./game
 import ./rules/diary { shift_tally }
+import ./rules/evidence { notebook_of }
 import ./sound { BrowserSpeaker, Speaker }
 import ./views/logbook { Logbook }
 import ./views/masthead { Masthead }
 import ./views/packing { Packing }
 import ./views/prompt { Prompt }
-import ./views/reading { LatestReading }
+import ./views/reading { Reading }
 import ./views/results { Results, ShiftScore }
 import ./views/revelation { Revelation }
 import ./views/save_notice { SaveNotice }
@@ -20,6 +21,8 @@ with Speaker = BrowserSpeaker {}
 claim before game.adopt_puppy(_) { dialog.confirm returned true }
 
 view Page() {
+  live notebook = notebook_of(game.current)
+
   <main class="light">
     <Masthead course={game.current}/>
     <section class="warehouse" aria-label="The warehouse">
@@ -36,7 +39,7 @@ view Page() {
       if game.current.phase == :graduated {
         <Revelation course={game.current}/>
       } else {
-        <LatestReading entries={game.current.diary}/>
+        <Reading notebook={@notebook}/>
       }
       <Logbook entries={game.current.diary}/>
     </div>

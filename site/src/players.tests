@@ -40,6 +40,9 @@ pub fn headline(tab: BrowserTab) -> Text { tab.texts(css(".prompt h2")).join("")
 // The finds, misses, false alarms and correct passes that show under the picture.
 pub fn score(tab: BrowserTab) -> Text { tab.texts(css(".warehouse .figures dd")).join(" ") }
 
+// The figures in "What she trusts", from mold to the last place.
+pub fn trusts(tab: BrowserTab) -> Text { tab.texts(css(".bars b")).join(" ") }
+
 pub fn saved_course(tab: BrowserTab) -> Course {
   json.decode<Course>(tab.stored(:local, "course") else "")
 }

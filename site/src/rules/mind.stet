@@ -31,8 +31,7 @@ pub fn Mind.wag(self, clues: Clues) -> Int {
   Cue.all.sum(cue => @pull(clues, cue))
 }
 
-// One cue's share of her wag.
-pub fn Mind.pull(self, clues: Clues, cue: Cue) -> Int {
+fn Mind.pull(self, clues: Clues, cue: Cue) -> Int {
   if not clues.has(cue) { return 0 }
   if cue == :mold and clues.smell == :faint { @trust(cue) * 2 / 3 } else { @trust(cue) }
 }

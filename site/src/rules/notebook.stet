@@ -60,17 +60,17 @@ pub fn Notebook.after_wag(self, clues: Clues, wag: Int) -> Notebook {
 fn Notebook.narrowed(self, cue: Cue, clues: Clues, wag: Int) -> (Trust, Trust) {
   proved require clues.has(cue) and @wag(clues).has(wag)
 
-  least_share = @tops.pull(clues, cue) - (@tops.wag(clues) - wag)
-  most_share = @bottoms.pull(clues, cue) + (wag - @bottoms.wag(clues))
-
-  // A speck's two thirds are rounded down, so two trusts can give the same share.
+  (bottom, top) = (@bottoms.trust(cue), @tops.trust(cue))
+  (shortfall, surplus) = (@tops.wag(clues) - wag, wag - @bottoms.wag(clues))
   (low, high) = if cue == :mold and clues.smell == :faint {
+    // A speck's two thirds are rounded down, so two trusts can give the same share.
+    (least_share, most_share) = (top * 2 / 3 - shortfall, bottom * 2 / 3 + surplus)
     ((3 * least_share + 1) / 2, (3 * most_share + 2) / 2)
   } else {
-    (least_share, most_share)
+    (top - shortfall, bottom + surplus)
   }
 
-  (max(low, @bottoms.trust(cue)), min(high, @tops.trust(cue)))
+  (max(low, bottom), min(high, top))
 }
 
 pub fn Notebook.after_answer(self, clues: Clues, reward: Reward) -> Notebook {

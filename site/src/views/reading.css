@@ -1,12 +1,19 @@
 .bars { display: grid; gap: 8px; margin: 0; padding: 0; list-style: none; font-size: .88rem }
-li { display: grid; grid-template-columns: 22px 5.2rem 1fr 1.8rem; gap: 8px; align-items: center; margin: 0 }
-b { text-align: right }
+li { display: grid; grid-template-columns: 22px 5.2rem 1fr 3.4rem; gap: 8px; align-items: center; margin: 0 }
+.range { text-align: right; white-space: nowrap }
 
 .track {
+  display: flex;
   padding-block: 5px;
   background:
     linear-gradient(#4b4032 0 0) 0 0 / 2px 100% no-repeat,
     linear-gradient(#f0e7d0 0 0) 0 50% / 100% 12px no-repeat;
 }
 
-.bar { height: 12px; border-radius: 0 4px 4px 0; transition: width .8s }
+.bar, .band { height: 12px; transition: width .8s }
+.bar { background: currentColor }
+
+.band {
+  background: repeating-linear-gradient(120deg, currentColor 0 2px, var(--card) 2px 5px);
+  box-shadow: inset 0 0 0 1px currentColor;
+}

@@ -1,43 +1,39 @@
 // A bar for her trust in each cue.
 import ../rules/cues { Cue }
-import ../rules/diary { Entry }
-import ../rules/mind { Mind, wag_to_sit }
+import ../rules/mind { wag_to_sit }
+import ../rules/notebook { Notebook }
 import ../scene/emblems
 import ./emblem { Emblem }
+import ./figure { Figure }
 
-// During the course, the trainer only gets to see inside her head when the inspector has been.
-pub view LatestReading(entries: [Entry]) {
+pub view Reading(notebook: Notebook) {
   <section class="note">
     <h2>"What she trusts"</h2>
-    if entries.last_where(entry => entry.occasion is :inspection(_, _)) is some(latest) {
-      <p>
-        "The inspector measured this on day {latest.day}. What she has learned since is for you to work out."
-      </p>
-      <Bars mind={latest.mind}/>
-    } else {
-      <p>"Nobody knows yet. Only an inspector can measure it, but her wag will give you hints."</p>
-      <Bars mind={none}/>
-    }
+    <p>
+      "This is your notebook. Each trust lies somewhere in its striped band. To pin one down, put "
+      "that cue alone on a crate."
+    </p>
+    <Bars notebook={notebook}/>
   </section>
 }
 
-pub view Bars(mind: Mind?) {
+// A bar is solid as far as the bottom of its range, and striped from there to the top.
+pub view Bars(notebook: Notebook) {
   <ul class="bars">
     for cue in Cue.all {
-      trust = mind?.trust(cue)
+      range = notebook.range(cue)
       <li>
         <Emblem cue={cue}/>
         <span>{cue.label}</span>
-        <div class="track" style.background-position-x="{wag_to_sit}%">
-          <div
-            class="bar"
-            style.width="{trust else 0}%"
-            style.background-color={emblems.color(cue)}
-          ></div>
+        <div
+          class="track"
+          style.background-position-x="{wag_to_sit}%"
+          style.color={emblems.color(cue)}
+        >
+          <div class="bar" style.width="{range.low}%"></div>
+          <div class="band" style.width="{range.high - range.low}%"></div>
         </div>
-        <b>
-          if trust is some(known) { "{known}" } else { "?" }
-        </b>
+        <span class="range"><Figure range={range}/></span>
       </li>
     }
   </ul>

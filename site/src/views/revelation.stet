@@ -3,6 +3,7 @@ import ../rules/course { Course }
 import ../rules/cues { Cue }
 import ../rules/history { Snapshot }
 import ../rules/mind { least_trust, most_trust, wag_to_sit }
+import ../rules/notebook { Notebook }
 import ../rules/puppy { lesson_count }
 import ../scene/emblems
 import ./reading { Bars }
@@ -13,7 +14,7 @@ pub view Revelation(course: Course) {
   <section class="note">
     <h2>"What she trusts"</h2>
     <p>"This is what she had in mind on her shift."</p>
-    <Bars mind={course.mind}/>
+    <Bars notebook={Notebook.pinned_to(course.mind)}/>
   </section>
   <section class="note story">
     <h2>"What {course.puppy.name} learned"</h2>
