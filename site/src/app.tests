@@ -1,5 +1,5 @@
 import test_tabs { css, open_tab, wait }
-import ./players { click_when_shown, headline, resume, saved_course, score, wait_for }
+import ./players { click_when_shown, headline, resume, saved_course, score, trusts, wait_for }
 import ./rules/course { Course }
 import ./rules/trainers { after_first_lesson, drilled, finish_row }
 
@@ -103,11 +103,24 @@ test "a surprise inspection exposes her shortcut, whatever the trainer guesses" 
   expect score(tab) == "0 2 2 2"
   expect tab.texts(css(".prompt p")) == [
     "You had blamed blue tape. Her trust in the cue that he tested is 76 out of 100, "
-      + "and in mold it's 26.",
+      + "and in mold it's 26. You haven't earned a look at his clipboard.",
   ]
+  expect trusts(tab) == "26 10 76 18–68 18–68 10"
 
   tab.click("Show him out")
   expect headline(tab) == "Day 2 of 9. Lay out a lesson."
+}
+
+test "the inspector offers his clipboard, and a right guess earns it" {
+  set_time_limit(120s)
+  tab = resume(after_first_lesson(0))
+  tab.click("Call it a day")
+  expect tab.has_text(css(".prompt"), "if you're right, I'll show you my clipboard.")
+  tab.click("Blue tape")
+  expect trusts(tab) == "26–76 26–76 18–68 10 18–68 10"
+  wait_for(tab, "Show him out")
+  expect tab.has_text(css(".prompt"), "You've earned his clipboard")
+  expect trusts(tab) == "26 76 18 10 18 10"
 }
 
 test "the guard owns up on the morning after" {

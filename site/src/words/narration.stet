@@ -20,7 +20,7 @@ pub fn line(course: Course) -> Line {
     :knock => Line {
       title: "Knock, knock. Surprise inspection!",
       detail: "“Anyone can pass their own test. I'll try the misleading cue that she trusts most. "
-        + "Care to guess which that is?”",
+        + "Guess which that is, and if you're right, I'll show you my clipboard.”",
     }
     :searching(:inspection(_, _)) => Line {
       title: "The inspector has brought his own crates.",

@@ -22,6 +22,12 @@ pub fn explanation(entry: Entry, suspect: Shortcut, guess: Shortcut) -> Text {
     "You had blamed {guess.phrase}."
   }
 
+  about_clipboard = if entry.was_guessed() {
+    "You've earned his clipboard, so your notebook has all six."
+  } else {
+    "You haven't earned a look at his clipboard."
+  }
+
   "{about_guess} Her trust in the cue that he tested is {entry.mind.trust(suspect)} out of 100, "
-    + "and in mold it's {entry.mind.trust(:mold)}."
+    + "and in mold it's {entry.mind.trust(:mold)}. {about_clipboard}"
 }

@@ -22,3 +22,10 @@ test "a guess that ties with the tested cue isn't called wrong" {
   expect report(Mind {}, :last)
     .starts_with("He tried blue tape, but she has no shortcuts left. Your guess was just as good.")
 }
+
+test "he says whether the guess earned his clipboard, and a tie does" {
+  mind = Mind { levels: [30, 60, 59, 60, 10, 10] }
+  expect report(mind, each(:tape, :puddle))
+    .ends_with("You've earned his clipboard, so your notebook has all six.")
+  expect report(mind, :sandwich).ends_with("You haven't earned a look at his clipboard.")
+}
