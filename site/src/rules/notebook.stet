@@ -107,3 +107,13 @@ pub fn Notebook.after_report(self, reported: Trust) -> Notebook {
 
   next
 }
+
+pub fn Notebook.stretched_over(self, other: Notebook) -> Notebook {
+  var next = copy self
+  for cue in Cue.all {
+    low = min(@bottoms.trust(cue), other.bottoms.trust(cue))
+    next.write(cue, low, max(@tops.trust(cue), other.tops.trust(cue)))
+  }
+
+  next
+}
