@@ -36,12 +36,12 @@ canvas { display: block; width: 100% }
 
 /* These leave room for the prompt under whatever is scrolled to. */
 canvas { scroll-margin-bottom: 108px }
-select, .props button { scroll-margin-bottom: 220px }
+select, .props button { scroll-margin-bottom: 264px }
 
 .emblem { width: 22px; height: 22px; flex: none }
 
 /* These seven columns line up with those of the picture. */
-.under-crates { display: grid; grid-template-columns: repeat(7, minmax(0, 1fr)); min-height: 102px }
+.under-crates { display: grid; grid-template-columns: repeat(7, minmax(0, 1fr)); min-height: 146px }
 .under-crates > * { padding: 8px; border-bottom: 1px solid var(--edge) }
 .under-crates > * + * { border-left: 1px solid var(--edge) }
 .crate-number { display: none; font-size: .8rem; font-weight: 700 }
@@ -96,7 +96,7 @@ select, .props button { scroll-margin-bottom: 220px }
 @media (max-width: 560px) {
   main { padding-inline: 8px }
   canvas { scroll-margin-bottom: 220px }
-  select, .props button { scroll-margin-bottom: 270px }
+  select, .props button { scroll-margin-bottom: 314px }
   .note { padding-inline: 10px }
   .wags { grid-template-columns: repeat(6, 40px); gap: 2px }
   .wags .emblem { width: 12px }

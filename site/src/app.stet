@@ -29,7 +29,7 @@ view Page() {
       if game.has_lost_save { <SaveNotice/> }
       <Stage/>
       match game.current.phase {
-        :planning => <Packing layout={game.current.layout}/>
+        :planning => <Packing layout={game.current.layout} notebook={@notebook}/>
         :graduated => <ShiftScore tally={shift_tally(game.current.diary)}/>
         else => <Results search={game.current.search}/>
       }

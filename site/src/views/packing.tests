@@ -1,6 +1,7 @@
-import test_tabs { css, open_tab }
-import ../players { resume }
+import test_tabs { BrowserTab, css, wait }
+import ../players { resume, trusts }
 import ../rules/course { Course }
+import ../rules/trainers { mabel_on_day_two }
 
 with test_tabs
 
@@ -26,4 +27,48 @@ test "asking for more than is left changes nothing, and says why" {
   tab.click("Puddle on crate 1")
   expect tab.is_visible("All five props are out. Take one off another crate.")
   expect tab.attribute("Puddle on crate 1", "aria-pressed") == "false"
+}
+
+fn wags(tab: BrowserTab) -> Text { tab.texts(css(".forecast b")).join(" ") }
+fn outlooks(tab: BrowserTab) -> Text { tab.texts(css(".forecast strong")).join(", ") }
+
+test "each crate has a forecast, which a screen reader hears, and the page says what it supposes" {
+  tab = resume(Course(0))
+  expect wags(tab) == "0 30–300 10–100 0 30–300 10–100"
+  expect outlooks(tab) == "Will walk on, Might sit, Might sit, Will walk on, Might sit, Might sit"
+  expect tab.texts(css(".forecast[aria-live] .sr-only"))[2..4]
+    == ["Forecast for crate 2:", "30 to 300"]
+  expect tab.is_visible("Forecasts suppose a treat for each find, and none for a false alarm.")
+}
+
+test "the forecast follows every change along the row, and leaves the notebook alone" {
+  tab = resume(mabel_on_day_two())
+  expect wags(tab) == "76 64 52 35–85 26–34 10"
+  expect outlooks(tab) == "Will sit, Will sit, Will walk on, Might sit, Will walk on, Will walk on"
+
+  tab.click("Blue tape on crate 1")
+  expect wags(tab) == "0 76 64 35–85 26–34 10"
+  tab.type("Contents of crate 4", "Fresh")
+  expect wags(tab) == "0 76 64 18–68 26 10"
+  expect trusts(tab) == "26 76 18–68 10 18–68 10"
+}
+
+test "in any window, the forecasts fit, and move no control when they change" {
+  set_time_limit(240s)
+  tab = resume(mabel_on_day_two(), window: (each(320, 390, 800, 1041, 1280), 1400))
+  wait(1s)
+  controls = tab.bounding_boxes(css("button, select"))
+  for button in [
+    "Clear the row",
+    "Blue tape on crate 1",
+    "Sandwich on crate 1",
+    "Sandwich on crate 2",
+  ] {
+    before = wags(tab)
+    tab.click(button)
+    wait(1s)
+    expect wags(tab) != before and tab.bounding_boxes(css("button, select")) == controls
+    expect not tab.overflows_horizontally(css(".cupboard + * .forecast"))
+    expect not tab.overflows_horizontally(css(".under-crates"))
+  }
 }
