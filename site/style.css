@@ -77,9 +77,11 @@ select, .props button { scroll-margin-bottom: 264px }
 .logbook :is(th, td) { padding: 5px 7px; background: var(--card) }
 .logbook th, .logbook th * { white-space: normal }
 .logbook td { white-space: nowrap }
-.wags { display: grid; grid-template-columns: repeat(6, 50px); gap: 3px }
-.wags > div { position: relative; display: grid; justify-items: center; align-content: end; padding: 3px 1px 1px; border-radius: 6px; font-size: .75rem }
+.logbook small { display: block; width: 4.7rem; font-size: .75rem; line-height: 1.2; white-space: normal }
+.wags { display: grid; grid-template-columns: repeat(6, 50px); column-gap: 3px }
+.wags > div { position: relative; display: grid; grid-row: span 3; grid-template-rows: subgrid; justify-items: center; padding: 3px 1px 1px; border-radius: 6px; font-size: .75rem }
 .wags .noticed { flex-wrap: wrap; justify-content: center; gap: 0; min-height: 15px }
+.wags .reward { padding-bottom: 2px; font-size: .7rem; line-height: 1; text-align: center; white-space: normal }
 .wags .emblem { width: 15px; height: 15px }
 .logbook :is(th, td):first-child { text-align: left }
 .story + .logbook { grid-column: 1 / -1 }
@@ -98,7 +100,7 @@ select, .props button { scroll-margin-bottom: 264px }
   canvas { scroll-margin-bottom: 220px }
   select, .props button { scroll-margin-bottom: 314px }
   .note { padding-inline: 10px }
-  .wags { grid-template-columns: repeat(6, 40px); gap: 2px }
+  .wags { grid-template-columns: repeat(6, 40px); column-gap: 2px }
   .wags .emblem { width: 12px }
   .under-crates:has(select) { grid-template-columns: repeat(2, minmax(0, 1fr)) }
 }

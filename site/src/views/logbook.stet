@@ -48,7 +48,12 @@ pub view Logbook(entries: [Entry]) {
       view cell(row, field) {
         entry = entries.get(row.index) else return
         match field {
-          "index" => "{title(entry)}"
+          "index" => {
+            "{title(entry)}"
+            if entry.occasion is :inspection(suspect, _) {
+              <small>" Day {entry.day}, tested {suspect.label.lower_ascii()}"</small>
+            }
+          }
           "wags" => <Wags entry={entry}/>
           else => "{@table.cell_text(row, field)}"
         }
@@ -64,6 +69,11 @@ view Wags(entry: Entry) {
         <Noticed visit={visit}/>
         <b>{visit.wag}</b>
         <span class="sr-only">{visit.outcome().label}</span>
+        if visit.reward is some(reward) {
+          <span class="reward">
+            if reward == :treat { "Treat" } else { "No treat" }
+          </span>
+        }
       </div>
     }
   </div>
