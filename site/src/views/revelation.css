@@ -1,10 +1,14 @@
-svg { width: 100% }
+.chart { display: grid; grid-template-columns: minmax(0, 1fr) 88px; padding-left: 28px }
+.chart > svg { width: 100%; height: 236px }
+svg { overflow: visible }
 text { font-size: 12px; fill: #5f5443 }
 line { stroke: #cdbb95; stroke-dasharray: 3 4 }
-polyline { fill: none; stroke-width: 2.5; stroke-linejoin: round; stroke-linecap: round }
-.cue-mold { stroke-width: 5 }
+path { fill: none }
+polyline { fill: none; stroke-width: 2.5; stroke-linejoin: round; stroke-linecap: round; vector-effect: non-scaling-stroke }
+.cue-mold { stroke-width: 4 }
 section { align-self: stretch; align-content: start }
 
-@media (max-width: 560px) {
-  text { font-size: 18px }
+/* Any larger, and the guard's two captions would touch. */
+@media (max-width: 359px) {
+  text { font-size: 10px }
 }
