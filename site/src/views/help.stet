@@ -29,6 +29,20 @@ pub view Help(on.close) {
       "A speck of mold smells two thirds as strong as a rotten crate. Sealed mold has no smell at "
       "all, so try it if you think that she's peeking."
     </p>
+    <h3>"Your notebook"</h3>
+    <p>
+      "“What she trusts” keeps the range that each trust lies in, from {least_trust}–{most_trust} at first. "
+      "Each wag narrows the cues on that crate, and your answer moves them. "
+      <b>"To measure a cue, put it alone on a crate. "</b>
+      "Crate 6 always has the last place, so leave it bare to measure that."
+    </p>
+    <p>
+      "The guard raises the top of every prop. An inspection caps every shortcut at the one that "
+      "was tested, and a right guess earns the clipboard, with all six figures."
+    </p>
+    <p>
+      "The forecast under each crate adds up these ranges, and follows what she would learn along the row."
+    </p>
     <button class="primary" on.click={on.close()}>"Got it"</button>
   </dialog.Dialog>
 }

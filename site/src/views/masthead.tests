@@ -16,8 +16,17 @@ test "the help opens and closes" {
   tab = resume(Course(0))
   tab.click("How she thinks")
   expect tab.has_text(css("dialog"), "A treat credits every cue on the crate, by 8.")
+  expect tab.has_text(css("dialog"), "keeps the range that each trust lies in, from 10–100")
+  expect tab.has_text(css("dialog"), "To measure a cue, put it alone on a crate.")
   tab.click("Got it")
   expect not tab.is_visible("Got it")
+}
+
+test "on a phone, the help opens at its top" {
+  tab = resume(Course(0), window: (390, 750))
+  tab.click("How she thinks")
+  wait(1s)
+  expect tab.bounding_box(css("dialog h2")).y >= tab.bounding_box(css("dialog")).y
 }
 
 test "she gets there sooner when she's hurried" {
