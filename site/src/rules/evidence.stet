@@ -1,14 +1,21 @@
 // Fills in the notebook from what the trainer has done, seen and been told. The notebook isn't
 // saved, so every save has one, and every tab agrees on it.
-import ./course { Course }
+import ./course { Course, Move }
 import ./diary { Entry, Occasion }
 import ./notebook { Notebook }
 import ./puppy { Puppy }
 import ./tally { Visit }
 
 pub fn notebook_of(course: Course) -> Notebook {
+  claim never panics
+  claim result == as_it_stands(course)
+
   var notes = Notebook()
-  for entry in course.diary { notes = after_entry(notes, course.puppy, entry) }
+  for done, entry in course.diary {
+    invariant notes == through(course.puppy, course.diary[..done])
+
+    notes = after_entry(notes, course.puppy, entry)
+  }
 
   // In the other phases, the latest row is already in the diary.
   match course.phase {
@@ -34,8 +41,15 @@ fn before_row(notes: Notebook, puppy: Puppy, day: Int, occasion: Occasion) -> No
 }
 
 fn after_visits(start: Notebook, visits: [Visit]) -> Notebook {
+  claim result == along(start, visits)
+
   var notes = copy start
-  for visit in visits { notes = after_visit(notes, visit) }
+  for done, visit in visits {
+    invariant notes == along(start, visits[..done])
+
+    notes = after_visit(notes, visit)
+  }
+
   notes
 }
 
@@ -50,5 +64,67 @@ fn after_verdict(notes: Notebook, entry: Entry) -> Notebook {
     Notebook.pinned_to(entry.mind)
   } else {
     notes.after_report(entry.mind.trust(suspect))
+  }
+}
+
+// These three say the same as the loops above, but from the latest step back, as a proof needs.
+spec fn along(start: Notebook, visits: [Visit]) -> Notebook {
+  latest = visits.last() else return start
+  after_visit(along(start, visits[..visits.size - 1]), latest)
+}
+
+spec fn through(puppy: Puppy, entries: [Entry]) -> Notebook {
+  latest = entries.last() else return Notebook()
+  at_start =
+    before_row(through(puppy, entries[..entries.size - 1]), puppy, latest.day, latest.occasion)
+  after_verdict(along(at_start, latest.search.visits), latest)
+}
+
+pub spec fn as_it_stands(course: Course) -> Notebook {
+  notes = through(course.puppy, course.diary)
+  match course.phase {
+    :planning => before_row(notes, course.puppy, course.day, :lesson)
+    :searching(occasion) =>
+      along(before_row(notes, course.puppy, course.day, occasion), course.search.visits)
+    :reviewing(_) | :knock | :graduated => notes
+  }
+}
+
+// The notebook is never wrong: it's right of every new puppy, and every move keeps it right. These
+// two are only here to be proved.
+pub fn starts_right(seed: u32) -> ProofOnly<Bool> {
+  claim result
+
+  course = Course(seed)
+  notes = notebook_of(course)
+  proof_only(notes.allows(course.mind))
+}
+
+pub fn stays_right(edit course: Course, move: Move) {
+  proved require as_it_stands(course).allows(course.mind)
+  claim as_it_stands(course).allows(course.mind)
+
+  spec earlier = course
+  course.play(move)
+  prove if earlier.phase is :searching(_) { as_it_stands(course).allows(course.mind) } by {
+    spec occasion = earlier.occasion() else :lesson
+    spec start =
+      before_row(through(earlier.puppy, earlier.diary), earlier.puppy, earlier.day, occasion)
+    spec was = earlier.search.visits
+    spec now = course.search.visits
+    prove along(start, was).allows(earlier.mind)
+    prove if move == :sniff and now.size > was.size { identical(now[..now.size - 1], was) }
+    prove if move == :sniff and now.size > was.size { along(start, now).allows(course.mind) }
+    prove if move is :answer(_) and earlier.is_begging() {
+      identical(now[..now.size - 1], was[..was.size - 1])
+    }
+
+    prove if move is :answer(_) and earlier.is_begging() { along(start, now).allows(course.mind) }
+    prove if now.size == was.size and not (move is :answer(_) and earlier.is_begging()) {
+      identical(now, was)
+    }
+
+    prove along(start, now).allows(course.mind)
+    prove course.phase == :searching(occasion) or course.phase == :reviewing(occasion)
   }
 }
