@@ -128,3 +128,47 @@ pub fn stays_right(edit course: Course, move: Move) {
     prove course.phase == :searching(occasion) or course.phase == :reviewing(occasion)
   }
 }
+
+// The trainer sees a row's visits. Of her mind, the inspector tells only the tested cue's trust and
+// whether the guess was right, unless it was.
+spec fn rows_look_alike(one: Entry, other: Entry) -> Bool {
+  one.day == other.day
+    and one.occasion == other.occasion
+    and one.search.visits == other.search.visits
+    and if one.occasion is :inspection(suspect, _) {
+      one.mind.trust(suspect) == other.mind.trust(suspect)
+        and one.was_guessed() == other.was_guessed()
+        and if one.was_guessed() { one.mind == other.mind }
+    }
+}
+
+spec fn diaries_look_alike(one: [Entry], other: [Entry]) -> Bool {
+  one.size == other.size
+    and every index in 0..one.size { rows_look_alike(one[index], other[index]) }
+}
+
+// The two dogs' minds, habits, seeds and inspection days can differ, and so can the guard's props.
+pub spec fn look_alike(one: Course, other: Course) -> Bool {
+  one.day == other.day
+    and (one.phase == other.phase
+      or (one.phase is :searching(:inspection(_, _))
+        and other.phase is :searching(:inspection(_, _))))
+    and one.search.visits == other.search.visits
+    and diaries_look_alike(one.diary, other.diary)
+}
+
+pub proof fn keeps_her_secrets(one: Course, other: Course) {
+  require look_alike(one, other)
+  claim notebook_of(one) == notebook_of(other)
+
+  same_notes(one.puppy, one.diary, other.puppy, other.diary)
+}
+
+proof fn same_notes(puppy: Puppy, entries: [Entry], other_puppy: Puppy, other_entries: [Entry]) {
+  require diaries_look_alike(entries, other_entries)
+  claim through(puppy, entries) == through(other_puppy, other_entries)
+
+  if entries.size > 0 {
+    same_notes(puppy, entries[..entries.size - 1], other_puppy, other_entries[..entries.size - 1])
+  }
+}

@@ -87,3 +87,10 @@ test "however she's trained, each trust lies in its range" (seed: u32) {
     expect Cue.all.all(cue => notes.range(cue).has(course.mind.trust(cue)))
   }
 }
+
+// Mabel follows blue tape, and Pickle the sandwich.
+test "two dogs with different habits have the same notebook until a wag tells them apart" {
+  moves: List<Move> = [:clear, :toggle(0, :tape), :toggle(0, :sandwich), :send_in]
+  (mabel, pickle) = (after_row(Course(0), moves), after_row(Course(1), moves))
+  expect mabel.mind != pickle.mind and noted(mabel) == noted(pickle)
+}
