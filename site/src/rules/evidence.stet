@@ -44,11 +44,7 @@ fn after_visits(start: Notebook, visits: [Visit]) -> Notebook {
   claim result == along(start, visits)
 
   var notes = copy start
-  for done, visit in visits {
-    invariant notes == along(start, visits[..done])
-
-    notes = after_visit(notes, visit)
-  }
+  for visit in visits { notes = after_visit(notes, visit) }
 
   notes
 }
@@ -113,15 +109,8 @@ pub fn stays_right(edit course: Course, move: Move) {
     spec was = earlier.search.visits
     spec now = course.search.visits
     prove along(start, was).allows(earlier.mind)
-    prove if move == :sniff and now.size > was.size { identical(now[..now.size - 1], was) }
-    prove if move == :sniff and now.size > was.size { along(start, now).allows(course.mind) }
     prove if move is :answer(_) and earlier.is_begging() {
       identical(now[..now.size - 1], was[..was.size - 1])
-    }
-
-    prove if move is :answer(_) and earlier.is_begging() { along(start, now).allows(course.mind) }
-    prove if now.size == was.size and not (move is :answer(_) and earlier.is_begging()) {
-      identical(now, was)
     }
 
     prove along(start, now).allows(course.mind)
