@@ -51,6 +51,15 @@ test "sits for nothing, the guard and the inspector's cap each leave their mark"
   expect noted(course) == "26 52–74 74 10–66 18–74 10"
 }
 
+// On her first pallet, tape gets 60, the sandwich with the puddle 76, and the sticker, last, 76.
+test "her wags on the shift narrow it too" {
+  var course = after(Course(0), [:clear])
+  for _ in 0..8 { finish_day(edit course) }
+  course = after_row(course, [:send_in])
+  expect noted(course) == "10 60–66 66 10–66 10–66 10"
+  expect noted(after_row(course, [:go_on])) == "10 60 66 10 66 10"
+}
+
 test "it never goes back over an earlier wag" {
   course =
     after_row(Course(0), [:clear, :pack(0, :rotten), :toggle(0, :tape), :pack(1, :speck), :send_in])
