@@ -1,6 +1,7 @@
 // Her first real shift, where the crates are as messy as they come off the truck.
 import random
 import ./crates { Crate, Row, row_size }
+import ./mind { Mind }
 import ./tally { Tally }
 
 pub const pallet_count = 3
@@ -64,10 +65,26 @@ pub fn grade(tally: Tally) -> Grade {
   claim (result == :hired) == (1 <= mistakes <= 2)
   claim (result == :probation) == (3 <= mistakes <= 5)
 
-  match tally.mistakes() {
+  grade_for(tally.mistakes())
+}
+
+pub fn grade_for(mistakes: Int) -> Grade {
+  match mistakes {
     0 => :top_dog
     1..=2 => :hired
     3..=5 => :probation
     else => :office_dog
   }
+}
+
+// How many crates she'd get wrong if she began her shift in this state of mind.
+pub fn mistakes_of(mind: Mind) -> Int { pallets.sum(row => mistakes_along(row, mind)) }
+
+fn mistakes_along(row: Row, mind: Mind) -> Int {
+  var mistakes = 0
+  for place in 0..row_size {
+    if mind.sits(row[place].clues(place)) != row[place].contents.is_moldy { mistakes += 1 }
+  }
+
+  mistakes
 }

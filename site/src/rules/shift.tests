@@ -43,3 +43,13 @@ test "misses and false alarms both count against her grade" {
   expect grade(Tally { false_alarms: 5 }) == :probation
   expect grade(Tally { misses: 1, false_alarms: 5 }) == :office_dog
 }
+
+test "her mistakes can be counted beforehand, whatever her seed" (mind: Mind, seed: u32) {
+  expect mistakes_of(mind) == work(mind, seed).mistakes()
+}
+
+// Five fresh crates have two props or more.
+test "props that are each well under the line can add up to probation" {
+  mistakes = mistakes_of(Mind { levels: [100, 40, 40, 40, 40, 10] })
+  expect mistakes == 5 and grade_for(mistakes) == :probation
+}
