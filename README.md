@@ -33,7 +33,7 @@ Until she's graded, "What she trusts" shows the range that each trust lies in. I
 
 From her first morning until her shift begins, a line under "What she trusts" says how she'd be graded on its 18 crates, as in "If her shift were now: Hired". It's kept up crate by crate, and doesn't allow for the row that you're laying out, or for a visit from the guard that's still to come.
 
-It goes by the notebook's ranges alone. If all the trusts that they allow would get the same grade, it names that grade. Otherwise it names the worst and the best that they allow, as in "On probation or Hired", or "Office dog to Top dog" if there are grades between. Measuring her cues settles it.
+It goes by the notebook's ranges alone. If all the trusts that they allow would get the same grade, it names that grade. Otherwise it names the worst and the best that they allow, as in "On probation or Hired", or "anywhere from Office dog to Top dog" if there are grades between. Measuring her cues settles it.
 
 ### The forecast
 
@@ -94,7 +94,7 @@ The rest of the artwork was checked by eye. Which sound goes with which move is 
 - If the save goes bad while the page is open, that tab keeps its dog. Its next move puts the text aside in the same way, and a toast that stays until it's dismissed says "Your saved game couldn't be read, so this one has taken its place."
 - An edited save that breaks no claim is played. It's your own dog.
 - The notebook isn't saved. It's worked out from the logbook and the row that's under way, so an edit to a save's logbook changes it too.
-- The line about her shift doesn't always name one grade. It's part of the notebook, which must give away no secret, and her real grade could tell you which prop the guard used. So it can be a range, mostly before the first inspection and after the guard. On her first morning it's "Office dog to Top dog", since the notebook knows nothing of how puppies arrive.
+- The line about her shift doesn't always name one grade. It's part of the notebook, which must give away no secret, and her real grade could tell you which prop the guard used. So it can be a range, mostly before the first inspection and after the guard. On her first morning it's "anywhere from Office dog to Top dog", since the notebook knows nothing of how puppies arrive.
 - The inspector still says her trust in mold after a wrong guess. That's no secret, since his row always has a bare rotten crate.
 - A sit at sealed mold is a find, so the forecast supposes a treat there.
 - A bar is solid up to the bottom of its range, and striped from there to the top.

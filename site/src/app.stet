@@ -39,7 +39,7 @@ view Page() {
       if game.current.phase == :graduated {
         <Revelation course={game.current}/>
       } else {
-        <Reading notebook={@notebook}/>
+        <Reading notebook={@notebook} is_in_training={game.current.is_in_training()}/>
       }
       <Logbook entries={game.current.diary}/>
     </div>

@@ -105,6 +105,10 @@ pub fn Course.occasion(self) -> Occasion? {
   }
 }
 
+pub fn Course.is_in_training(self) -> Bool {
+  @phase is not (:searching(:shift(_)) | :reviewing(:shift(_)) | :graduated)
+}
+
 pub fn Course.grade(self) -> Grade? {
   if @phase == :graduated { shift.grade(shift_tally(@diary)) } else { none }
 }

@@ -6,7 +6,7 @@ pub fn ranges(notebook: Notebook) -> Text {
   Cue.all.map(cue => notebook.range(cue).text()).join(" ")
 }
 
-fn between(bottoms: [Trust; 6], tops: [Trust; 6]) -> Notebook {
+pub fn between(bottoms: [Trust; 6], tops: [Trust; 6]) -> Notebook {
   Notebook { bottoms: Mind { levels: bottoms }, tops: Mind { levels: tops } }
 }
 

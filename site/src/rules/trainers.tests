@@ -54,6 +54,47 @@ pub fn mabel_edited() -> Course {
   after(json.decode<Course>(edited), [:clear, :toggle(0, :tape), :toggle(0, :puddle)])
 }
 
+// The changes to each day's row in a game that gets Mabel hired.
+const mabels_lessons: List<List<Move>> = [
+  [],
+  [
+    :clear, :pack(0, :rotten), :pack(1, :rotten), :toggle(0, :tape), :toggle(1, :tape),
+    :toggle(2, :tape), :toggle(3, :tape),
+  ],
+  [],
+  [
+    :toggle(0, :tape), :toggle(1, :tape), :toggle(0, :sandwich), :toggle(2, :sandwich),
+    :toggle(3, :sandwich),
+  ],
+  [:toggle(0, :sandwich)],
+  [:clear],
+  [],
+  [
+    :toggle(0, :sandwich), :toggle(0, :sticker), :toggle(1, :sandwich), :toggle(1, :sticker),
+    :toggle(5, :sticker),
+  ],
+  [:clear, :pack(0, :rotten)],
+]
+
+// That game, once this day's row is laid out. Every guess so far has been right.
+pub fn mabel_laid_out(day: Int, seed: u32 = 0) -> Course {
+  var course = Course(seed)
+  for changes in mabels_lessons[1..day] {
+    course = after(after_row(course, [:send_in]), [:go_on])
+    guess = course.mind.favorite_shortcut()
+    course = after(after_row(course, [:guess(guess)]), [:go_on])
+    course = after(course, changes)
+  }
+
+  course
+}
+
+// Her seventh morning, if a find on day 6 got no treat.
+pub fn mabel_let_down(seed: u32 = 0) -> Course {
+  moves: List<Move> = [:pack(0, :rotten), :send_in, :sniff, :answer(:nothing)]
+  after(after_row(mabel_laid_out(6, seed: seed), moves), [:go_on])
+}
+
 // Plays on to the next morning, or to the end. This trainer always blames the blue tape.
 pub fn finish_day(edit course: Course) {
   course.play(:send_in)

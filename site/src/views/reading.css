@@ -1,3 +1,8 @@
+/* It has room to wrap once, so that the bars don't move when it changes. */
+.readiness { display: grid; align-items: center; min-height: 2.8rem; padding-inline: 10px; border-radius: 8px; background: #e3f0ec }
+.readiness p { margin: 0; line-height: 1.15rem }
+.readiness strong { color: #1b3d3c }
+
 .bars { display: grid; gap: 8px; margin: 0; padding: 0; list-style: none; font-size: .88rem }
 li { display: grid; grid-template-columns: 22px 5.2rem 1fr 3.4rem; gap: 8px; align-items: center; margin: 0 }
 .range { text-align: right; white-space: nowrap }

@@ -1,20 +1,28 @@
-// A bar for her trust in each cue.
+// A bar for her trust in each cue, and the grade that they'd add up to.
 import ../rules/cues { Cue }
 import ../rules/mind { wag_to_sit }
 import ../rules/notebook { Notebook }
+import ../rules/readiness { readiness_of }
 import ../scene/emblems
 import ./emblem { Emblem }
 import ./figure { Figure }
 
-pub view Reading(notebook: Notebook) {
+pub view Reading(notebook: Notebook, is_in_training: Bool) {
   <section class="note">
     <h2>"What she trusts"</h2>
+    if is_in_training { <ReadinessLine notebook={notebook}/> }
     <p>
       "This is your notebook. Each trust lies somewhere in its striped band. To pin one down, put "
       "that cue alone on a crate."
     </p>
     <Bars notebook={notebook}/>
   </section>
+}
+
+view ReadinessLine(notebook: Notebook) {
+  <div class="readiness" aria-live="polite" aria-atomic="true">
+    <p>"If her shift were now: "<strong>{readiness_of(notebook).text()}</strong></p>
+  </div>
 }
 
 // A bar is solid as far as the bottom of its range, and striped from there to the top.
