@@ -43,6 +43,11 @@ pub view Help(on.close) {
     <p>
       "The forecast under each crate adds up these ranges, and follows what she would learn along the row."
     </p>
+    <p>
+      "“If her shift were now” grades her as she is on the shift's 18 crates, where cues often come "
+      "together. It knows only what your notebook does, so it may give a range of grades until you've "
+      "measured more."
+    </p>
     <button class="primary" on.click={on.close()}>"Got it"</button>
   </dialog.Dialog>
 }

@@ -12,8 +12,8 @@ pub view Reading(notebook: Notebook, is_in_training: Bool) {
     <h2>"What she trusts"</h2>
     if is_in_training { <ReadinessLine notebook={notebook}/> }
     <p>
-      "This is your notebook. Each trust lies somewhere in its striped band. To pin one down, put "
-      "that cue alone on a crate."
+      "This is your notebook. It gives a figure for each trust that's pinned down, and a striped "
+      "range for any that isn't. To measure a cue, put it alone on a crate."
     </p>
     <Bars notebook={notebook}/>
   </section>

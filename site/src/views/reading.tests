@@ -57,6 +57,14 @@ test "an edited save shows what the trainer knew, until a wag can't fit" {
   expect trusts(tab) == "26 10–100 18–68 10–100 18–68 10"
 }
 
+test "the notebook's words make sense with or without a stripe in sight" {
+  tab = resume(mabel_inspected(each(:tape, :puddle)))
+  expect tab.has_text(
+    css(".readiness + p"),
+    "a figure for each trust that's pinned down, and a striped range for any that isn't",
+  )
+}
+
 fn readiness(tab: BrowserTab) -> Text { tab.texts(css("h2 + .readiness")).join("") }
 
 fn bars_below_heading(tab: BrowserTab) -> F64 {
