@@ -1,11 +1,14 @@
 // How she'd be graded if her shift began now, as far as the notebook can tell.
-import ./cues { Clues, Prop }
+import ./cues { Clues, Prop, shortcuts }
 import ./mind { Mind, Trust, wag_to_sit }
 import ./notebook { Notebook }
 import ./shift { Grade, grade_for, mistakes_of }
 
 // The worst and the best grade that the notebook's ranges allow.
 pub data Readiness { worst: Grade, best: Grade }
+
+// Grades are listed from the best down.
+spec fn Readiness.has(self, grade: Grade) -> Bool { Int(@best) <= Int(grade) <= Int(@worst) }
 
 pub fn Readiness.text(self) -> Text {
   match Int(@worst) - Int(@best) {
@@ -16,6 +19,20 @@ pub fn Readiness.text(self) -> Text {
 }
 
 pub fn readiness_of(notebook: Notebook) -> Readiness {
+  claim never panics
+  claim every mind: Mind {
+    if notebook.allows(mind) { result.has(grade_for(mistakes_of(mind))) }
+  }
+
+  // It's no vaguer than the notebook makes it.
+  claim any mind: Mind {
+    notebook.allows(mind) and grade_for(mistakes_of(mind)) == result.worst
+  }
+
+  claim any mind: Mind {
+    notebook.allows(mind) and grade_for(mistakes_of(mind)) == result.best
+  }
+
   Readiness {
     worst: grade_for(mistakes_of(extreme_mind(notebook, :worst))),
     best: grade_for(mistakes_of(extreme_mind(notebook, :best))),
@@ -33,10 +50,36 @@ fn Extreme.prefers(self, one: Mind, other: Mind) -> Bool {
 
 // Of all the minds that the notebook allows, one that makes the most mistakes, or the fewest.
 fn extreme_mind(notebook: Notebook, extreme: Extreme) -> Mind {
+  claim notebook.allows(result)
+  claim every mind: Mind {
+    if notebook.allows(mind) { not extreme.prefers(mind, result) }
+  }
+
   var found = copy notebook.bottoms
   for sandwich in notebook.bottoms.trust(:sandwich)..=notebook.tops.trust(:sandwich) {
-    for mind in minds_to_try(notebook, extreme, sandwich) {
+    invariant notebook.allows(found)
+    invariant every mind: Mind {
+      if notebook.allows(mind) and mind.trust(:sandwich) < sandwich {
+        not extreme.prefers(mind, found)
+      }
+    }
+
+    minds = minds_to_try(notebook, extreme, sandwich)
+    spec earlier = found
+    for done, mind in minds {
+      invariant notebook.allows(found) and not extreme.prefers(earlier, found)
+      invariant every index in 0..done { not extreme.prefers(minds[index], found) }
+
       if extreme.prefers(mind, found) { found = mind }
+    }
+
+    prove every mind: Mind {
+      if notebook.allows(mind) and mind.trust(:sandwich) == sandwich {
+        not extreme.prefers(mind, found)
+      }
+    } by {
+      makes_no_more_mistakes(mind, minds[stand_in_index(mind)])
+      makes_no_more_mistakes(minds[stand_in_index(mind)], mind)
     }
   }
 
@@ -47,6 +90,18 @@ fn extreme_mind(notebook: Notebook, extreme: Extreme) -> Mind {
 // is on one moldy crate as well as on fresh ones, so it can do either. The sandwich and the sticker
 // share theirs, which is why every trust in the sandwich is tried.
 fn minds_to_try(notebook: Notebook, extreme: Extreme, sandwich: Trust) -> List<Mind> {
+  proved require notebook.range(:sandwich).has(sandwich)
+  claim every tried in result { notebook.allows(tried) }
+  claim result.size == 8
+  claim every mind: Mind {
+    if notebook.allows(mind) and mind.trust(:sandwich) == sandwich {
+      match extreme {
+        :worst => is_no_worse(mind, result[stand_in_index(mind)])
+        :best => is_no_worse(result[stand_in_index(mind)], mind)
+      }
+    }
+  }
+
   (mold, last) = match extreme {
     :worst => (notebook.bottoms.trust(:mold), notebook.tops.trust(:last))
     :best => (notebook.tops.trust(:mold), notebook.bottoms.trust(:last))
@@ -74,4 +129,29 @@ fn trusts_to_try(notebook: Notebook, extreme: Extreme, prop: Prop, rest_of_wag: 
     :worst => [(enough - 1).clamp(bottom, top), top]
     :best => [bottom, enough.clamp(bottom, top)]
   }
+}
+
+// The shift's three moldy crates that have props.
+const taped_speck = Clues { smell: :faint, props: [:tape] }
+const wet_rot = Clues { smell: :strong, props: [:puddle] }
+const stickered_speck = Clues { smell: :faint, props: [:sandwich, :sticker] }
+
+// Which of `minds_to_try` stands in for this mind.
+spec fn stand_in_index(mind: Mind) -> Int {
+  (if mind.sits(taped_speck) { 4 } else { 0 })
+    + (if mind.sits(wet_rot) { 2 } else { 0 })
+    + (if mind.sits(stickered_speck) { 1 } else { 0 })
+}
+
+// She trusts mold as much and no shortcut more, and still finds all that the other does.
+spec fn is_no_worse(one: Mind, other: Mind) -> Bool {
+  one.trust(:mold) >= other.trust(:mold)
+    and (every cue in shortcuts { one.trust(cue) <= other.trust(cue) })
+    and every clues in [taped_speck, wet_rot, stickered_speck] {
+      if other.sits(clues) { one.sits(clues) }
+    }
+}
+
+proof fn makes_no_more_mistakes(one: Mind, other: Mind) {
+  claim if is_no_worse(one, other) { mistakes_of(one) <= mistakes_of(other) }
 }
