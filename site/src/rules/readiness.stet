@@ -1,7 +1,10 @@
 // How she'd be graded if her shift began now, as far as the notebook can tell.
+import ./course { Course }
 import ./cues { Clues, Prop, shortcuts }
+import ./evidence { as_it_stands, keeps_her_secrets, look_alike, notebook_of }
 import ./mind { Mind, Trust, wag_to_sit }
 import ./notebook { Notebook }
+import ./rehearsal { work_shift }
 import ./shift { Grade, grade_for, mistakes_of }
 
 // The worst and the best grade that the notebook's ranges allow.
@@ -154,4 +157,25 @@ spec fn is_no_worse(one: Mind, other: Mind) -> Bool {
 
 proof fn makes_no_more_mistakes(one: Mind, other: Mind) {
   claim if is_no_worse(one, other) { mistakes_of(one) <= mistakes_of(other) }
+}
+
+// The line is never wrong. `now` is any game whose notebook is right, and `trained` is one whose
+// shift is about to begin, with the mind that she has now. This is only here to be proved.
+pub fn comes_true(now: Course, take trained: Course) -> ProofOnly<Bool> {
+  proved require as_it_stands(now).allows(now.mind)
+  proved require trained.phase == :reviewing(:lesson)
+    and trained.day == 9
+    and trained.mind == now.mind
+  claim succeeds and result
+
+  readiness = readiness_of(notebook_of(now))
+  grade = work_shift(trained)
+  proof_only(readiness.has(grade))
+}
+
+pub proof fn gives_nothing_away(one: Course, other: Course) {
+  require look_alike(one, other)
+  claim readiness_of(notebook_of(one)) == readiness_of(notebook_of(other))
+
+  keeps_her_secrets(one, other)
 }

@@ -1,6 +1,6 @@
 // Her first real shift, where the crates are as messy as they come off the truck.
 import random
-import ./crates { Crate, Row, row_size }
+import ./crates { Crate, Place, Row, row_size }
 import ./mind { Mind }
 import ./tally { Tally }
 
@@ -36,8 +36,9 @@ const pallets: [Row; pallet_count] = [
 ]
 
 pub fn pallet(seed: u32, index: Int) -> Row {
-  // Her seed decides only the order.
+  // Her seed decides only the order, and the last crate stays last.
   claim is_permutation(result, pallets[index])
+  claim is_permutation(result[..5], pallets[index][..5]) and identical(result[5], pallets[index][5])
 
   var row = copy pallets[index]
   var rng = random.stream(seed, 2 + index)
@@ -78,13 +79,35 @@ pub fn grade_for(mistakes: Int) -> Grade {
 }
 
 // How many crates she'd get wrong if she began her shift in this state of mind.
-pub fn mistakes_of(mind: Mind) -> Int { pallets.sum(row => mistakes_along(row, mind)) }
+pub fn mistakes_of(mind: Mind) -> Int {
+  mistakes_along(pallets[0], mind)
+    + mistakes_along(pallets[1], mind)
+    + mistakes_along(pallets[2], mind)
+}
 
-fn mistakes_along(row: Row, mind: Mind) -> Int {
-  var mistakes = 0
-  for place in 0..row_size {
-    if mind.sits(row[place].clues(place)) != row[place].contents.is_moldy { mistakes += 1 }
-  }
+pub fn mistakes_along(row: Row, mind: Mind) -> Int {
+  places: [Place; row_size] = [0, 1, 2, 3, 4, 5]
+  places.count(place => mind.sits(row[place].clues(place)) != row[place].contents.is_moldy)
+}
 
-  mistakes
+pub proof fn order_makes_no_difference(seed: u32, mind: Mind) {
+  claim mistakes_of(mind)
+    == mistakes_along(pallet(seed, 0), mind)
+      + mistakes_along(pallet(seed, 1), mind)
+      + mistakes_along(pallet(seed, 2), mind)
+
+  same_mistakes(pallet(seed, 0), pallets[0], mind)
+  same_mistakes(pallet(seed, 1), pallets[1], mind)
+  same_mistakes(pallet(seed, 2), pallets[2], mind)
+}
+
+proof fn same_mistakes(one: Row, other: Row, mind: Mind) {
+  require is_permutation(one[..5], other[..5]) and identical(one[5], other[5])
+  claim mistakes_along(one, mind) == mistakes_along(other, mind)
+
+  permutation_sum(
+    one[..5],
+    other[..5],
+    crate => if mind.sits(crate.clues(0)) != crate.contents.is_moldy { 1 } else { 0 },
+  )
 }
