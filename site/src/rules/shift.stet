@@ -105,9 +105,19 @@ proof fn same_mistakes(one: Row, other: Row, mind: Mind) {
   require is_permutation(one[..5], other[..5]) and identical(one[5], other[5])
   claim mistakes_along(one, mind) == mistakes_along(other, mind)
 
-  permutation_sum(
-    one[..5],
-    other[..5],
-    crate => if mind.sits(crate.clues(0)) != crate.contents.is_moldy { 1 } else { 0 },
-  )
+  counts_crate_by_crate(one, mind)
+  counts_crate_by_crate(other, mind)
+  permutation_sum(one[..5], other[..5], crate => mistakes_at(crate, 0, mind))
+}
+
+spec fn mistakes_at(crate: Crate, place: Place, mind: Mind) -> Int {
+  if mind.sits(crate.clues(place)) == crate.contents.is_moldy { 0 } else { 1 }
+}
+
+// To her, the first five places are all alike.
+proof fn counts_crate_by_crate(row: Row, mind: Mind) {
+  claim mistakes_along(row, mind)
+    == row[..5].sum(crate => mistakes_at(crate, 0, mind)) + mistakes_at(row[5], 5, mind)
+
+  prove identical(row[..5], [row[0], row[1], row[2], row[3], row[4]])
 }
