@@ -60,7 +60,6 @@ fn extreme_mind(notebook: Notebook, extreme: Extreme) -> Mind {
 
   var found = copy notebook.bottoms
   for sandwich in notebook.bottoms.trust(:sandwich)..=notebook.tops.trust(:sandwich) {
-    invariant notebook.allows(found)
     invariant every mind: Mind {
       if notebook.allows(mind) and mind.trust(:sandwich) < sandwich {
         not extreme.prefers(mind, found)
@@ -81,8 +80,8 @@ fn extreme_mind(notebook: Notebook, extreme: Extreme) -> Mind {
         not extreme.prefers(mind, found)
       }
     } by {
-      makes_no_more_mistakes(mind, minds[stand_in_index(mind)])
-      makes_no_more_mistakes(minds[stand_in_index(mind)], mind)
+      makes_no_more_mistakes(mind, minds[stand_in_index(mind)])  // For the worst.
+      makes_no_more_mistakes(minds[stand_in_index(mind)], mind)  // For the best.
     }
   }
 

@@ -96,9 +96,12 @@ pub proof fn order_makes_no_difference(seed: u32, mind: Mind) {
       + mistakes_along(pallet(seed, 1), mind)
       + mistakes_along(pallet(seed, 2), mind)
 
-  same_mistakes(pallet(seed, 0), pallets[0], mind)
-  same_mistakes(pallet(seed, 1), pallets[1], mind)
-  same_mistakes(pallet(seed, 2), pallets[2], mind)
+  // Each pallet is shuffled by itself.
+  prove every index in 0..pallet_count {
+    mistakes_along(pallet(seed, index), mind) == mistakes_along(pallets[index], mind)
+  } by {
+    same_mistakes(pallet(seed, index), pallets[index], mind)
+  }
 }
 
 proof fn same_mistakes(one: Row, other: Row, mind: Mind) {
@@ -106,7 +109,9 @@ proof fn same_mistakes(one: Row, other: Row, mind: Mind) {
   claim mistakes_along(one, mind) == mistakes_along(other, mind)
 
   counts_crate_by_crate(one, mind)
-  counts_crate_by_crate(other, mind)
+  counts_crate_by_crate(other, mind)  // Both counts are now sums over crates.
+
+  // A sum is the same in any order.
   permutation_sum(one[..5], other[..5], crate => mistakes_at(crate, 0, mind))
 }
 
