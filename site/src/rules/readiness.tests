@@ -12,6 +12,17 @@ fn noted(course: Course) -> Text {
 
 fn after_lesson(day: Int) -> Course { after_row(mabel_laid_out(day), [:send_in]) }
 
+test "the words leave out no grade between the worst and the best" {
+  texts = Grade.all.flat_map(
+    worst => Grade.all[..Int(worst) + 1].map(best => Readiness { worst, best }.text())
+  )
+  expect texts == [
+    "Top dog", "Hired or Top dog", "Hired", "anywhere from On probation to Top dog",
+    "On probation or Hired", "On probation", "anywhere from Office dog to Top dog",
+    "anywhere from Office dog to Hired", "Office dog or On probation", "Office dog",
+  ]
+}
+
 test "on her first morning, no grade is ruled out" {
   expect readiness_of(notebook_of(Course(0))).text() == "anywhere from Office dog to Top dog"
 }

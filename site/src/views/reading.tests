@@ -91,6 +91,10 @@ test "the line names her grade, or the two that the notebook leaves open" {
   expect readiness(resume(course)) == "If her shift were now: {grade}"
 }
 
+test "a game that was saved before there was a line shows one" {
+  expect readiness(open_with_save(old_save())) == "If her shift were now: Office dog"
+}
+
 test "the line changes at the answer that makes the difference, in every tab and after a reload" {
   set_time_limit(120s)
   tab = resume(mabel_laid_out(5))
