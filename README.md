@@ -57,13 +57,15 @@ These hold for every puppy and every sequence of moves. All but the last stop at
 - **The notebook is never wrong.** Each trust lies in its range for every new puppy, and every move keeps it so. An edited save isn't covered.
 - **A wag narrows the ranges as far as the sums allow.** Each end of a cue's new range leaves a rest of the wag that's between the other cues' bottoms and tops, and the next trust out doesn't, or was ruled out already. The rules for the start, an answer, the guard, the cap and a wag that can't fit have the figures given above. That the notebook uses every wag, cap and clipboard is only tested.
 - **The forecast comes true.** On any morning when the notebook is right, if you answer as it supposes, each wag lies in its forecast. She never walks on at "Will sit", or sits at "Will walk on". That a forecast is no wider than its rules say is only tested.
-- **The notebook and the forecast give away no secret.** Two games at the same point have the same ranges if they've had the same visits, answers, guesses, reports and earned clipboards, whatever the dogs' minds, habits and seeds, or the guard's props. With the same layout, they have the same forecasts.
+- **The line about her shift is never wrong.** Whenever the notebook is right, a shift that's played with the mind that she has now, in any seed's order, ends in a grade from the line's worst to its best. An edited save isn't covered.
+- **That line is no vaguer than the notebook.** Some trusts within the ranges would get its worst grade, and some its best. So it has one grade whenever the ranges settle it. Its words, and when it shows, are only tested.
+- **The notebook and the forecast give away no secret.** Two games at the same point have the same ranges, and the same grades in the line about her shift, if they've had the same visits, answers, guesses, reports and earned clipboards, whatever the dogs' minds, habits and seeds, or the guard's props. With the same layout, they have the same forecasts.
 - **She can't be trained into a corner where she'll never sit.** On any morning, whatever she has learned, the day's supplies will pack a rotten crate that she sits for. And some state of mind gets every unsealed crate right. That doesn't say that there are days enough left to reach it.
 - **A lesson searches the row that you laid out.** A change to the layout alters only what you asked, and is refused just when it would need more than the day's supplies.
 - **The course keeps its timetable,** with no row skipped or repeated: nine lessons, inspections on day 1, on one of days 4 to 6 and on day 7 or 8, and then three pallets. Her grade counts those pallets' 18 crates and no others, with the limits given above.
 - **Every puppy's shift has seven moldy crates, and none is sealed,** so a good nose can be perfect. Her seed decides only the order of each pallet's crates.
 - **The game can't get stuck or go on forever.** Until she's graded, there's always a move that takes the course on, and it has room for only so many. Any other move changes nothing but the layout that's being planned.
-- **No move panics,** in any game that can be played or loaded. Nor does making a puppy, or working out the notebook, a forecast, the prompt's words, the chart's data or where she walks.
+- **No move panics,** in any game that can be played or loaded. Nor does making a puppy, or working out the notebook, the grades that it allows, a forecast, the prompt's words, the chart's data or where she walks.
 - **A new puppy is adopted only after you've said yes.** That nothing else saves over your game is only tested.
 
 ## What's checked as it runs
@@ -77,7 +79,7 @@ A save is tested against its types' claims whenever it's read. If it can't be de
 - That the chart has the minds that she really had, and that the advice after a lesson is true, however she's trained.
 - That a game saved by the first release can still be finished, and that one from before the notebook opens with its notebook.
 - That a wag leaves just the ranges that trying every trust would.
-- That a changing forecast moves no control, in five widths of window, and that the chart keeps its lines and labels apart. The ranges' and forecasts' words for screen readers are tested, but haven't been tried with one.
+- That a changing forecast moves no control, and a changing line about her shift no bar, in five widths of window, and that the chart keeps its lines and labels apart. What the ranges, the forecasts and that line give a screen reader is tested, but hasn't been tried with one.
 - Who has the focus when she sits or finishes a row, from each control that Tab reaches, and after mixes of keys, clicks, taps and dialogs.
 - That you're told of a save that can't be read, and that the notice is in sight and covers no control in seven sizes of window. Its markup for screen readers is tested, but it hasn't been tried with one.
 - What the page shows: the words, figures, logbook, bars, bands, forecasts and chart, the ending for each grade, and a few pixels of the props, fruit, lids, meters, thought bubble, vest and confetti. Also reloads, two tabs, double clicks, full storage, damaged saves, taps on a phone, and that she stays in sight in seven sizes of window.
@@ -95,6 +97,7 @@ The rest of the artwork was checked by eye. Which sound goes with which move is 
 - An edited save that breaks no claim is played. It's your own dog.
 - The notebook isn't saved. It's worked out from the logbook and the row that's under way, so an edit to a save's logbook changes it too.
 - The line about her shift doesn't always name one grade. It's part of the notebook, which must give away no secret, and her real grade could tell you which prop the guard used. So it can be a range, mostly before the first inspection and after the guard. On her first morning it's "anywhere from Office dog to Top dog", since the notebook knows nothing of how puppies arrive.
+- That line has room to wrap once, so the bars stay put when it changes. They move up when it goes.
 - The inspector still says her trust in mold after a wrong guess. That's no secret, since his row always has a bare rotten crate.
 - A sit at sealed mold is a find, so the forecast supposes a treat there.
 - A bar is solid up to the bottom of its range, and striped from there to the top.
@@ -103,6 +106,6 @@ The rest of the artwork was checked by eye. Which sound goes with which move is 
 
 ## The code
 
-In site/src, rules/ is the game, with no vars or views. There, notebook.stet has the rules for ranges, evidence.stet applies them to a game, and forecast.stet looks ahead. words/ has what the page says, scene/ has the drawing and her movement, and views/ has the markup. game.stet joins them and saves, and focus.stet knows whether the keyboard put the focus where it is.
+In site/src, rules/ is the game, with no vars or views. There, notebook.stet has the rules for ranges, evidence.stet applies them to a game, forecast.stet looks ahead along a row, and readiness.stet finds the grades that they allow. words/ has what the page says, scene/ has the drawing and her movement, and views/ has the markup. game.stet joins them and saves, and focus.stet knows whether the keyboard put the focus where it is.
 
 It uses Stet's look, icons, dialog, toasts, tooltips and data table. It leaves out extra/sortable, since the six places are fixed and are repacked where they stand. It leaves out widgets/shortcuts, since the main button takes the focus and Enter presses it. The notice that comes with a new puppy isn't a toast, since it has to go at the first move, and mustn't cover a control.
