@@ -44,7 +44,7 @@ pub view Help(on.close) {
       "The forecast under each crate adds up these ranges, and follows what she would learn along the row."
     </p>
     <p>
-      "“If her shift were now” grades her as she is on the shift's 18 crates, where cues often come "
+      "“If her shift were now” grades her, as she is now, on the shift's 18 crates, where cues often come "
       "together. It knows only what your notebook does, so it may give a range of grades until you've "
       "measured more."
     </p>

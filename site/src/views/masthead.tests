@@ -18,7 +18,7 @@ test "the help opens and closes" {
   expect tab.has_text(css("dialog"), "A treat credits every cue on the crate, by 8.")
   expect tab.has_text(css("dialog"), "keeps the range that each trust lies in, from 10–100")
   expect tab.has_text(css("dialog"), "To measure a cue, put it alone on a crate.")
-  expect tab.has_text(css("dialog"), "“If her shift were now” grades her as she is")
+  expect tab.has_text(css("dialog"), "“If her shift were now” grades her, as she is now")
   tab.click("Got it")
   expect not tab.is_visible("Got it")
 }
