@@ -45,28 +45,28 @@ The logbook marks each sit in a lesson with its treat or lack of one, and gives 
 
 ## What's proved
 
-These hold for every puppy and every sequence of moves. All but the last stop at the game's values: no claim says what the page draws, or which move a button makes.
+These hold for every puppy and every sequence of moves, but not always once a save has been edited. All but the last are about the game's rules, and not the page. What the page shows, which move a button makes, that she walks on to each crate, and saving are only tested.
 
 - **She never reads the answer.** Whether she sits is decided from her trust and a crate's clues: its smell, its props and whether it's last. She treats sealed mold exactly as she does fresh fruit, and her trust in a cue that isn't there makes no difference.
 - **Her wag is honest.** The wag that's recorded at a crate is the total of her trust, at that moment, in the cues there, with a speck counting two thirds. She sat if it's 60 or more, and otherwise she didn't.
-- **Inspections test the misleading cue that she trusts most,** whatever you guess. That cue is in the row, and only on fresh fruit. There's mold to find, none of it sealed, no other prop is out, and the last crate is bare fresh fruit. She has a false alarm there if, and only if, she trusts that cue by 60 or more. A guess is right if no shortcut is trusted more.
+- **Inspections test the misleading cue that she trusts most,** whatever you guess. That cue is in the row, and only on fresh fruit. There's mold to find, none of it sealed, no other prop is out, and the last crate is bare fresh fruit. She has a false alarm in that row if, and only if, she trusts that cue by 60 or more. A guess is right if no shortcut is trusted more.
 - **Every crate searched is exactly one find, miss, false alarm or correct pass.** Each crate that she reaches has one visit, judged by what's really in it, and the four counts add up to the visits. No later move rewrites a visit, except to add your answer, once. A finished row goes into the logbook once, with all six, and never changes there.
 - **Every puppy arrives trusting her habit by 60,** and each other cue, mold included, by 10.
 - **A treat adds 8 to every cue present, and no treat takes 12,** within 10 to 100, whatever is in the crate. No other cue moves. She waits at a sit in a lesson until it's answered.
 - **Only the guard teaches her anything else.** Before days 4 and 7, he adds 56 to one prop, up to 100. Other nights, inspections and her shift change nothing.
-- **The notebook is never wrong.** Each trust lies in its range for every new puppy, and every move keeps it so. An edited save isn't covered.
-- **A wag narrows the ranges as far as the sums allow.** Each end of a cue's new range leaves a rest of the wag that's between the other cues' bottoms and tops, and the next trust out doesn't, or was ruled out already. The rules for the start, an answer, the guard, the cap and a wag that can't fit have the figures given above. That the notebook uses every wag, cap and clipboard is only tested.
-- **The forecast comes true.** On any morning when the notebook is right, if you answer as it supposes, each wag lies in its forecast. She never walks on at "Will sit", or sits at "Will walk on". That a forecast is no wider than its rules say is only tested.
-- **The line about her shift is never wrong.** Whenever the notebook is right, a shift that's played with the mind that she has now, in any seed's order, ends in a grade from the line's worst to its best. An edited save isn't covered.
-- **That line is no vaguer than the notebook.** Some trusts within the ranges would get its worst grade, and some its best. So it has one grade whenever the ranges settle it. Its words, and when it shows, are only tested.
-- **The notebook and the forecast give away no secret.** Two games at the same point have the same ranges, and the same grades in the line about her shift, if they've had the same visits, answers, guesses, reports and earned clipboards, whatever the dogs' minds, habits and seeds, or the guard's props. With the same layout, they have the same forecasts.
-- **She can't be trained into a corner where she'll never sit.** On any morning, whatever she has learned, the day's supplies will pack a rotten crate that she sits for. And some state of mind gets every unsealed crate right. That doesn't say that there are days enough left to reach it.
+- **The notebook is never wrong.** Each trust lies in its range, from her first morning on.
+- **Each of the notebook's rules has the figures given above,** and a wag narrows its crate's ranges as far as that one sum allows. That each rule is used just when it should be, so that the notebook misses no evidence and is no vaguer than its rules make it, is only tested.
+- **The forecast comes true.** If you answer as it supposes, each wag lies in its forecast, and she never walks on at "Will sit" or sits at "Will walk on". That a forecast is no wider than its rules say is only tested.
+- **The line about her shift is never wrong.** If she worked her shift as she is now, she'd get a grade that the line allows.
+- **That line is no vaguer than the notebook.** Some trusts within the ranges would get its worst grade, and some its best. So it names one grade whenever the ranges settle it. They may never do so, even when you could work out her grade yourself.
+- **The notebook, that line and the forecast give away no secret.** They depend only on what you've done, seen and been told: your rows, answers and guesses, her wags, and the inspector's reports and clipboards. Two games that are alike in those show the same, whatever each dog really trusts, and whichever props the guard used.
+- **She can't be trained into a corner where she'll never sit.** On any morning, whatever she has learned, the day's supplies will pack a rotten crate that she sits for. And a dog with the right trusts gets every unsealed crate right, though you may not have days enough left to get her there.
 - **A lesson searches the row that you laid out.** A change to the layout alters only what you asked, and is refused just when it would need more than the day's supplies.
 - **The course keeps its timetable,** with no row skipped or repeated: nine lessons, inspections on day 1, on one of days 4 to 6 and on day 7 or 8, and then three pallets. Her grade counts those pallets' 18 crates and no others, with the limits given above.
 - **Every puppy's shift has seven moldy crates, and none is sealed,** so a good nose can be perfect. Her seed decides only the order of each pallet's crates.
-- **The game can't get stuck or go on forever.** Until she's graded, there's always a move that takes the course on, and it has room for only so many. Any other move changes nothing but the layout that's being planned.
-- **No move panics,** in any game that can be played or loaded. Nor does making a puppy, or working out the notebook, the grades that it allows, a forecast, the prompt's words, the chart's data or where she walks.
-- **A new puppy is adopted only after you've said yes.** That nothing else saves over your game is only tested.
+- **The game can't get stuck or go on forever.** Until she's graded, there's always a move that takes the course on, and it ends after a limited number of those. Any other move changes nothing but the row that you're laying out.
+- **No move crashes the game,** even in an edited save. Nor does making a puppy, or working out the notebook, the grades that it allows, a forecast, the prompt's words, her past trusts for the chart or where she walks.
+- **Starting over replaces your dog only after you've said yes.** That nothing else saves over your game is only tested. If the save is erased, or can't be read when the page opens, you get a new puppy without being asked.
 
 ## What's checked as it runs
 
