@@ -1,7 +1,9 @@
 import json
-import test_tabs { BrowserTab, css, role, wait }
+import test_tabs { BrowserTab, becomes_true, css, role, wait }
 import ../players { click_when_shown, headline, resume, saved_course, wait_for }
-import ../rules/trainers { after, after_first_lesson, drilled, finish_row }
+import ../rules/trainers {
+  after, after_first_lesson, after_row, drilled, finish_row, mabel_inspected,
+}
 
 with test_tabs
 
@@ -188,4 +190,39 @@ test "a new puppy's main button takes the focus, even from the keyboard" {
   tab.press("enter")
   wait(1s)
   expect focused(tab) == "Send her in"
+}
+
+// The end of the first day's inspection, and of the second day's lesson.
+fn evening(day: Int) -> Course {
+  if day == 1 { mabel_inspected(:tape) } else { after_row(drilled(0, 1), [:send_in]) }
+}
+
+test "a second press at the end of a day doesn't spend the next day's lesson" {
+  set_time_limit(120s)
+  (day, key) = (each(1, 2), each("enter", "space"))
+  tab = resume(evening(day))
+  tab.press(key)
+  wait(100ms)
+  tab.press(key)
+  expect saved_course(tab) == after(evening(day), [:go_on])
+  expect headline(tab) == "Day {day + 1} of 9. Lay out a lesson."
+
+  for _ in 0..2 { tab.press("tab") }
+  expect focused(tab) == "Send her in"
+  tab.press("enter")
+  expect saved_course(tab).phase == :searching(:lesson)
+}
+
+test "in the morning Space scrolls, and neither it nor Enter sends her in, even after a reload" {
+  set_time_limit(120s)
+  tab = resume(evening(2))
+  tab.click("Call it a day")
+  morning = saved_course(tab)
+  tab.press("space")
+  expect saved_course(tab) == morning
+  expect becomes_true(2s, () => tab.bounding_box(css("h1")).y < 0.0)
+
+  tab.reload()
+  for key in ["enter", "space"] { tab.press(key) }
+  expect saved_course(tab) == morning
 }
