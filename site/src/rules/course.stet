@@ -230,6 +230,11 @@ pub fn Course.play(edit self, move: Move) {
     @search.row == shift.pallet(@puppy.seed, pallet)
   }
 
+  // A lesson begins, and a morning ends, only when the trainer sends her in.
+  claim if @phase != old @phase and (@phase == :searching(:lesson) or old @phase == :planning) {
+    old @phase == :planning and move == :send_in
+  }
+
   // The row that she's sent along is the one that the trainer laid out.
   claim if old @phase == :planning and move == :send_in {
     @phase == :searching(:lesson) and @search.row == old @layout.row

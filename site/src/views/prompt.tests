@@ -1,6 +1,6 @@
 import json
 import test_tabs { BrowserTab, becomes_true, css, role, wait }
-import ../players { click_when_shown, headline, resume, saved_course, wait_for }
+import ../players { click_when_shown, headline, open_with_save, resume, saved_course, wait_for }
 import ../rules/trainers {
   after, after_first_lesson, after_row, drilled, finish_row, mabel_inspected,
 }
@@ -103,11 +103,22 @@ test "nothing that she does takes the focus from a control that the keyboard rea
   tab_to(tab, main_button)
 }
 
-type Step = tab_to(Text) | click(Text) | tap(Text) | press(Text) | click_title | swipe
+type Step =
+  | tab_to(Text)
+  | focus(Text)
+  | click(Text)
+  | tap(Text)
+  | press(Text)
+  | click_title
+  | swipe
+  | reload
+  | other_tab_saves(Text?)
+  | other_tab_saves_unheard(Text)
 
 fn take_step(tab: BrowserTab, step: Step) {
   match step {
     :tab_to(control) => tab_to(tab, control)
+    :focus(control) => tab.focus(control)
     :click(control) => tab.click(role(:button, control))
     :tap(control) => tab.tap(role(:button, control))
     :press(key) => tab.press(key)
@@ -117,6 +128,9 @@ fn take_step(tab: BrowserTab, step: Step) {
       tab.finger_move(css("canvas"), 100.0, 50.0)
       tab.finger_up()
     }
+    :reload => tab.reload()
+    :other_tab_saves(text) => tab.store(:local, "course", text)
+    :other_tab_saves_unheard(text) => tab.store(:local, "course", text, is_heard: false)
   }
 }
 
@@ -225,4 +239,53 @@ test "in the morning Space scrolls, and neither it nor Enter sends her in, even 
   tab.reload()
   for key in ["enter", "space"] { tab.press(key) }
   expect saved_course(tab) == morning
+}
+
+// Each way that a morning can come: what's saved as the page opens, and what happens next.
+fn ways_to_a_morning() -> List<(Text?, List<Step>)> {
+  (morning, ending) = (json.encode(drilled(0, 1)), json.encode(drilled(0, 9)))
+  (next_morning, other_puppy) = (json.encode(drilled(0, 2)), json.encode(drilled(1, 1)))
+  adopt_by_keys: List<Step> = [:press("enter"), :tab_to("Start over"), :press("enter")]
+  [
+    (none, []),
+    ("oops", []),
+    (morning, []),
+    (morning, [:focus("Send her in"), :reload]),
+    (json.encode(evening(1)), [:press("enter")]),
+    (json.encode(evening(1)), [:click("Show him out")]),
+    (json.encode(evening(2)), [:press("space")]),
+    (json.encode(evening(2)), [:tap("Call it a day")]),
+    (morning, [:click("New puppy"), :click("Start over")]),
+    (morning, [Step.tab_to("New puppy")] + adopt_by_keys),
+    ("oops", [Step.tab_to("New puppy")] + adopt_by_keys),
+    (json.encode(evening(2)), [Step.tab_to("New puppy")] + adopt_by_keys),
+    (ending, adopt_by_keys),
+    (json.encode(evening(2)), [:other_tab_saves(next_morning)]),
+    (morning, [:focus("Send her in"), :other_tab_saves(next_morning)]),
+    (morning, [:focus("Clear the row"), :other_tab_saves(other_puppy)]),
+    (morning, [:focus("Blue tape on crate 2"), :other_tab_saves(next_morning)]),
+    (morning, [:focus("Contents of crate 2"), :other_tab_saves(next_morning)]),
+    (morning, [:focus("Send her in"), :other_tab_saves(none)]),
+    (morning, [:focus("Send her in"), :other_tab_saves_unheard(next_morning), :press("enter")]),
+  ]
+}
+
+test "however a morning comes, it's read out, and keys only scroll until Tab goes to a control" {
+  set_time_limit(240s)
+  ways = ways_to_a_morning()
+  (save, steps) = ways[each(0..ways.size)]
+  tab = open_with_save(save)
+  for step in steps { take_step(tab, step) }
+  expect tab.is_visible("Send her in")
+
+  (stored, screen) = (tab.stored(:local, "course"), tab.texts(css(".warehouse")))
+  for key in ["enter", "enter", "space"] { tab.press(key) }
+  expect tab.stored(:local, "course") == stored and tab.texts(css(".warehouse")) == screen
+  expect becomes_true(2s, () => tab.bounding_box(css("h1")).y < 0.0)
+  expect tab.texts(css("[role=status] :focus")) == [headline(tab)]
+
+  for _ in 0..2 { tab.press("tab") }
+  expect focused(tab) == "Send her in"
+  tab.press("enter")
+  expect saved_course(tab).phase == :searching(:lesson)
 }
