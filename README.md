@@ -61,7 +61,7 @@ These hold for every puppy and every sequence of moves, but not always once a sa
 - **That line is no vaguer than the notebook.** Some trusts within the ranges would get its worst grade, and some its best. So it names one grade whenever the ranges settle it. They may never do so, even when you could work out her grade yourself.
 - **The notebook, that line and the forecast give away no secret.** They depend only on what you've done, seen and been told: your rows, answers and guesses, her wags, and the inspector's reports and clipboards. Two games that are alike in those show the same, whatever each dog really trusts, and whichever props the guard used.
 - **She can't be trained into a corner where she'll never sit.** On any morning, whatever she has learned, the day's supplies will pack a rotten crate that she sits for. And a dog with the right trusts gets every unsealed crate right, though you may not have days enough left to get her there.
-- **A lesson searches the row that you laid out.** A change to the layout alters only what you asked, and is refused just when it would need more than the day's supplies.
+- **A lesson begins only when you send her in, and searches the row that you laid out.** No other move ends a morning. A change to the layout alters only what you asked, and is refused just when it would need more than the day's supplies.
 - **The course keeps its timetable,** with no row skipped or repeated: nine lessons, inspections on day 1, on one of days 4 to 6 and on day 7 or 8, and then three pallets. Her grade counts those pallets' 18 crates and no others, with the limits given above.
 - **Every puppy's shift has seven moldy crates, and none is sealed,** so a good nose can be perfect. Her seed decides only the order of each pallet's crates.
 - **The game can't get stuck or go on forever.** Until she's graded, there's always a move that takes the course on, and it ends after a limited number of those. Any other move changes nothing but the row that you're laying out.
@@ -80,6 +80,7 @@ A save is tested against its types' claims whenever it's read. If it can't be de
 - That a game saved by the first release can still be finished, and that one from before the notebook opens with its notebook.
 - That a wag leaves just the ranges that trying every trust would.
 - That a changing forecast moves no control, and a changing line about her shift no bar, in five widths of window, and that the chart keeps its lines and labels apart. What the ranges, the forecasts and that line give a screen reader is tested, but hasn't been tried with one.
+- That Enter and Space change nothing on a new morning, in 20 ways that one can come.
 - Who has the focus when she sits or finishes a row, from each control that Tab reaches, and after mixes of keys, clicks, taps and dialogs.
 - That you're told of a save that can't be read, and that the notice is in sight and covers no control in seven sizes of window. Its markup for screen readers is tested, but it hasn't been tried with one.
 - What the page shows: the words, figures, logbook, bars, bands, forecasts and chart, the ending for each grade, and a few pixels of the props, fruit, lids, meters, thought bubble, vest and confetti. Also reloads, two tabs, double clicks, full storage, damaged saves, taps on a phone, and that she stays in sight in seven sizes of window.
@@ -91,7 +92,8 @@ The rest of the artwork was checked by eye. Which sound goes with which move is 
 - If shortcuts are tied, the inspector tests the one that's listed first, and a guess of any of them is right.
 - Some crate has to come last, so that cue is in every inspection, on a bare crate of fresh fruit.
 - The first inspection is always on day 1. The other two vary with the puppy.
-- Nothing that she does takes the focus from a control outside the prompt that you reached by the keyboard. It stays there when she sits and when she finishes a row, and Tab still reaches the prompt's buttons. Otherwise the main button takes the focus, also after a click or a tap on Mute or Hurry, even one that you had tabbed to. A dialog gives the focus back as it found it, however you close it.
+- Each morning, the prompt's heading takes the focus, whether the morning comes by play, a reload, a new puppy or another tab. So a screen reader reads it, Space scrolls, and no key sends her in or changes the row until you've gone to that control. "Send her in" is two presses of Tab away.
+- Nothing that she does takes the focus from a control outside the prompt that you reached by the keyboard. It stays there when she sits and when she finishes a row, and Tab still reaches the prompt's buttons. Otherwise the main button takes the focus, also after a click or a tap on Mute or Hurry, even one that you had tabbed to. A dialog gives the focus back as it found it, however you close it, unless it brings a new puppy.
 - A save that can't be read is never replaced without your being told. The page opens with "Your saved game couldn't be read, so here is a new puppy." That's in sight, covers no control and is announced to a screen reader. It stays, through reloads too, until the first move or a new puppy, and a move that's refused doesn't count. The old text then goes under the key `course.unread`, which the page never reads or offers as a file.
 - If the save goes bad while the page is open, that tab keeps its dog. Its next move puts the text aside in the same way, and a toast that stays until it's dismissed says "Your saved game couldn't be read, so this one has taken its place."
 - An edited save that breaks no claim is played. It's your own dog.
@@ -108,4 +110,4 @@ The rest of the artwork was checked by eye. Which sound goes with which move is 
 
 In site/src, rules/ is the game, with no vars or views. There, notebook.stet has the rules for ranges, evidence.stet applies them to a game, forecast.stet looks ahead along a row, and readiness.stet finds the grades that they allow. words/ has what the page says, scene/ has the drawing and her movement, and views/ has the markup. game.stet joins them and saves, and focus.stet knows whether the keyboard put the focus where it is.
 
-It uses Stet's look, icons, dialog, toasts, tooltips and data table. It leaves out extra/sortable, since the six places are fixed and are repacked where they stand. It leaves out widgets/shortcuts, since the main button takes the focus and Enter presses it. The notice that comes with a new puppy isn't a toast, since it has to go at the first move, and mustn't cover a control.
+It uses Stet's look, icons, dialog, toasts, tooltips and data table. It leaves out extra/sortable, since the six places are fixed and are repacked where they stand. It leaves out widgets/shortcuts, since after a sit or a row the main button takes the focus, and Enter presses it. The notice that comes with a new puppy isn't a toast, since it has to go at the first move, and mustn't cover a control.

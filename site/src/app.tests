@@ -73,6 +73,7 @@ test "a double click gives one treat, and doesn't press the button that comes ne
 
 test "Enter presses the main button, but only once if it's held" {
   tab = resume(Course(0))
+  tab.focus("Send her in")
   tab.key_down("enter")
   wait_for(tab, "Give a treat")
   tab.key_repeat("enter")

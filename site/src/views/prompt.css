@@ -10,7 +10,7 @@
 }
 
 [role=status] { flex: 1 1 24rem }
-h2 { margin: 0 0 4px; font-size: 1.15rem; font-weight: 700 }
+h2 { margin: 0 0 4px; font-size: 1.15rem; font-weight: 700; outline: none }
 p { margin: 0; font-size: .98rem; line-height: 1.4; color: #4b4032 }
 
 .choices { display: flex; flex-wrap: wrap; gap: 8px }

@@ -19,18 +19,35 @@ pub view Prompt(course: Course) {
     on.keydown={if event.repeat and event.key == "Enter" { event.prevent_default() }}
   >
     <div role="status">
-      <h2>{@line.title}</h2>
+      <Heading key={(course.puppy.seed, course.day)} takes_focus={course.phase == :planning}>
+        {@line.title}
+      </Heading>
       <p>{@line.detail}</p>
     </div>
     <div class="choices"><Choices course={course}/></div>
   </div>
 }
 
+// A morning's buttons can't be undone, so each morning it's the heading that takes the focus.
+view Heading(takes_focus: Bool, children: view()) {
+  // A screen reader may skip an alert that's there as the page opens, but it reads what has the
+  // focus.
+  <h2
+    tabindex="-1"
+    autofocus={takes_focus}
+    aria-describedby={if game.has_lost_save { "save-notice" } else { none }}
+  >
+    children()
+  </h2>
+}
+
 view Choices(course: Course) {
   match course.phase {
     :planning => {
       <Choice move={:clear}>"Clear the row"</Choice>
-      <Choice move={:send_in} is_main={true}><Icon name={icons.paw_print}/>"Send her in"</Choice>
+      <button class="primary" on.click={game.play(:send_in)}>
+        <Icon name={icons.paw_print}/>"Send her in"
+      </button>
     }
     :searching(_) => if course.is_begging() {
       is_find = course.search.visits.last()?.is_moldy == true
@@ -66,14 +83,11 @@ fn next_step(occasion: Occasion, day: Int) -> Str {
 view Choice(move: Move, children: view(), is_main: Bool = false) {
   // The buttons that follow a sit or a row appear in her time, perhaps just as Enter is pressed on
   // another control. This isn't live, or the button would take the focus when the player moved on.
-  var leaves_focus = move is :answer(_) | :go_on and focus.is_keyboard_outside(".prompt")
+  var leaves_focus = focus.is_keyboard_outside(".prompt")
 
-  // A screen reader may skip an alert that's there as the page opens, but it reads the focused
-  // button.
   <button
     class.primary={is_main}
     autofocus={is_main and not @leaves_focus}
-    aria-describedby={if is_main and game.has_lost_save { "save-notice" } else { none }}
     on.click={game.play(move)}
   >
     children()

@@ -60,9 +60,10 @@ test "an Enter that's meant for Hurry doesn't end the day" {
   expect is_on(tab, "Hurry her up") and tab.is_visible("Call it a day")
 }
 
-test "a lesson can be played with Enter alone" {
+test "a lesson can be played with Enter alone, once Tab has gone to its button" {
   set_time_limit(120s)
   tab = resume(Course(0))
+  for _ in 0..2 { tab.press("tab") }
   for button in ["Send her in", "Give a treat", "Give a treat", "Call it a day"] {
     wait_for(tab, button)
     tab.press("enter")
@@ -165,7 +166,7 @@ test "the main button takes the focus unless it was the keyboard that put it on 
   set_time_limit(240s)
   (steps, expected) = routes[each(0..routes.size)]
   tab = resume(Course(0), window: (390, 800))
-  tab.press("enter")
+  tab.press_in("Send her in", "enter")
   for step in steps { take_step(tab, step) }
   expect not saved_course(tab).is_begging()
 
@@ -195,7 +196,7 @@ test "a tab that catches up from one sit to another treats it as any other sit" 
   expect headline(tab) == "Mabel sits at crate 5, but it's fresh." and focused(tab) == expected
 }
 
-test "a new puppy's main button takes the focus, even from the keyboard" {
+test "a new puppy's heading takes the focus, even from the keyboard" {
   set_time_limit(120s)
   tab = resume(after_first_lesson(0))
   tab_to(tab, "New puppy")
@@ -203,7 +204,7 @@ test "a new puppy's main button takes the focus, even from the keyboard" {
   tab_to(tab, "Start over")
   tab.press("enter")
   wait(1s)
-  expect focused(tab) == "Send her in"
+  expect focused(tab) == headline(tab) and headline(tab).starts_with("Meet ")
 }
 
 // The end of the first day's inspection, and of the second day's lesson.
@@ -256,8 +257,8 @@ fn ways_to_a_morning() -> List<(Text?, List<Step>)> {
     (json.encode(evening(2)), [:press("space")]),
     (json.encode(evening(2)), [:tap("Call it a day")]),
     (morning, [:click("New puppy"), :click("Start over")]),
-    (morning, [Step.tab_to("New puppy")] + adopt_by_keys),
-    ("oops", [Step.tab_to("New puppy")] + adopt_by_keys),
+    (morning, [Step.focus("New puppy")] + adopt_by_keys),
+    ("oops", [Step.focus("New puppy")] + adopt_by_keys),
     (json.encode(evening(2)), [Step.tab_to("New puppy")] + adopt_by_keys),
     (ending, adopt_by_keys),
     (json.encode(evening(2)), [:other_tab_saves(next_morning)]),

@@ -33,7 +33,7 @@ test "a first visit and a good save get no notice" {
   set_time_limit(120s)
   stored: Text? = each(none, json.encode(drilled(0, 2)))
   tab = open_with_save(stored)
-  expect not tab.is_visible(notice) and tab.attribute("Send her in", "aria-describedby") is none
+  expect not tab.is_visible(notice) and tab.attribute(css(":focus"), "aria-describedby") is none
   tab.click("Clear the row")
   expect not tab.screen().contains("couldn't be read")
 }
