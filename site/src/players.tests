@@ -46,3 +46,14 @@ pub fn trusts(tab: BrowserTab) -> Text { tab.texts(css(".bars b")).join(" ") }
 pub fn saved_course(tab: BrowserTab) -> Course {
   json.decode<Course>(tab.stored(:local, "course") else "")
 }
+
+// Whether the whole of this element is in the window. The test fails if something lies over it.
+pub fn is_in_plain_sight(tab: BrowserTab, target: Str, window: (Int, Int)) -> Bool {
+  box = tab.bounding_box(target)
+  if not (0.0 <= box.x <= F64(window.0) - box.width and 0.0 <= box.y <= F64(window.1) - box.height) {
+    return false
+  }
+
+  for y in [2.0, box.height - 2.0] { tab.point_at(target, box.width / 2.0, y) }
+  true
+}
