@@ -3,7 +3,7 @@
 Train a beagle to find moldy bananas, and discover which accidental clue she has been following all along. It's a web page that draws on a 2D canvas, written in Stet. Stet's pages are experimental, and this one has only been tried in Chromium.
 
     stet run --watch    # serves it at http://127.0.0.1:8080
-    stet test           # the page tests need Chromium
+    stet test --scripts # the page tests and the scripts in test/ need Chromium
     stet prove
 
 ## How to play
@@ -82,6 +82,7 @@ A save is tested against its types' claims whenever it's read. If it can't be de
 - That a changing forecast moves no control, and a changing line about her shift no bar, in five widths of window, and that the chart keeps its lines and labels apart. What the ranges, the forecasts and that line give a screen reader is tested, but hasn't been tried with one.
 - That Enter and Space change nothing on a new morning, in 20 ways that one can come.
 - Who has the focus when she sits or finishes a row, from each control that Tab reaches, and after mixes of keys, clicks, taps and dialogs.
+- That each prompt of one whole game is in sight when it comes, in four sizes of window, wherever the page was scrolled to.
 - That you're told of a save that can't be read, and that the notice is in sight and covers no control in seven sizes of window. Its markup for screen readers is tested, but it hasn't been tried with one.
 - What the page shows: the words, figures, logbook, bars, bands, forecasts and chart, the ending for each grade, and a few pixels of the props, fruit, lids, meters, thought bubble, vest and confetti. Also reloads, two tabs, double clicks, full storage, damaged saves, taps on a phone, and that she stays in sight in seven sizes of window.
 
@@ -96,6 +97,7 @@ The rest of the artwork was checked by eye. Which sound goes with which move is 
 - Nothing that she does takes the focus from a control outside the prompt that you reached by the keyboard. It stays there when she sits and when she finishes a row, and Tab still reaches the prompt's buttons. Otherwise the main button takes the focus, also after a click or a tap on Mute or Hurry, even one that you had tabbed to. A dialog gives the focus back as it found it, however you close it, unless it brings a new puppy.
 - A save that can't be read is never replaced without your being told. The page opens with "Your saved game couldn't be read, so here is a new puppy." That's in sight, covers no control and is announced to a screen reader. It stays, through reloads too, until the first move or a new puppy, and a move that's refused doesn't count. The old text then goes under the key `course.unread`, which the page never reads or offers as a file.
 - If the save goes bad while the page is open, that tab keeps its dog. Its next move puts the text aside in the same way, and a toast that stays until it's dismissed says "Your saved game couldn't be read, so this one has taken its place."
+- With ordinary text, in windows of 360 by 640 and up, each new prompt's heading and buttons are in sight. If you've scrolled past the prompt, the page scrolls back to it, also after a reload.
 - An edited save that breaks no claim is played. It's your own dog.
 - The notebook isn't saved. It's worked out from the logbook and the row that's under way, so an edit to a save's logbook changes it too.
 - The line about her shift doesn't always name one grade. It's part of the notebook, which must give away no secret, and her real grade could tell you which prop the guard used. So it can be a range, mostly before the first inspection and after the guard. On her first morning it's "anywhere from Office dog to Top dog", since the notebook knows nothing of how puppies arrive.

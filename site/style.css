@@ -107,7 +107,7 @@ select, .props button { scroll-margin-bottom: 264px }
 
 /* The prompt's button takes the focus. Out of sight, it would pull the page away from the picture. */
 @media (min-height: 480px), (min-width: 561px) and (min-height: 360px) {
-  .prompt { position: sticky; bottom: 0; box-shadow: 0 -1px var(--edge) }
+  .prompt { position: sticky; bottom: 0; z-index: 2; box-shadow: 0 -1px var(--edge) }
 }
 
 /* On a tall phone, the cards scroll between the picture and the prompt. */

@@ -27,12 +27,15 @@ view Page() {
     <Masthead course={game.current}/>
     <section class="warehouse" aria-label="The warehouse">
       if game.has_lost_save { <SaveNotice/> }
-      <Stage/>
-      match game.current.phase {
-        :planning => <Packing layout={game.current.layout} notebook={@notebook}/>
-        :graduated => <ShiftScore tally={shift_tally(game.current.diary)}/>
-        else => <Results search={game.current.search}/>
-      }
+      // The picture sticks only as far as the end of this, so it never rides over the prompt.
+      <div>
+        <Stage/>
+        match game.current.phase {
+          :planning => <Packing layout={game.current.layout} notebook={@notebook}/>
+          :graduated => <ShiftScore tally={shift_tally(game.current.diary)}/>
+          else => <Results search={game.current.search}/>
+        }
+      </div>
       <Prompt course={game.current}/>
     </section>
     <div class="notes">

@@ -50,7 +50,8 @@ pub fn saved_course(tab: BrowserTab) -> Course {
 // Whether the whole of this element is in the window. The test fails if something lies over it.
 pub fn is_in_plain_sight(tab: BrowserTab, target: Str, window: (Int, Int)) -> Bool {
   box = tab.bounding_box(target)
-  if not (0.0 <= box.x <= F64(window.0) - box.width and 0.0 <= box.y <= F64(window.1) - box.height) {
+  if not (0.0 <= box.x <= F64(window.0) - box.width
+      and 0.0 <= box.y <= F64(window.1) - box.height) {
     return false
   }
 

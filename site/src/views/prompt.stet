@@ -13,8 +13,20 @@ import ./emblem { Emblem }
 pub view Prompt(course: Course) {
   live line = narration.line(course)
 
+  task come_into_sight {
+    restart on @line
+
+    // A reload scrolls the page back to where it was, so this waits until that's over.
+    _ = await Window.next_frame()
+
+    // As she sets off it's the picture that's scrolled to, and for a lost save it's the notice.
+    is_setting_off = course.phase is :searching(_) and course.search.visits.is_empty()
+    if not is_setting_off and not game.has_lost_save { Window.scroll_into_view("prompt") }
+  }
+
   // The next button takes the focus, so a key that's held down would press that one too.
   <div
+    id="prompt"
     class="prompt"
     on.keydown={if event.repeat and event.key == "Enter" { event.prevent_default() }}
   >
