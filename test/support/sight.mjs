@@ -18,3 +18,15 @@ export function whatHides(element) {
   const cover = points.map(([x, y]) => document.elementFromPoint(x, y)).find(top => !element.contains(top));
   return cover === undefined ? null : `"${name}" is under ${cover?.cloneNode().outerHTML}`;
 }
+
+// The names of the matches that aren't wholly in sight at any place that the page can scroll to.
+export function neverInSight(selector) {
+  const start = scrollY;
+  let unseen = [...document.querySelectorAll(selector)];
+  for (let y = 0; y < document.documentElement.scrollHeight && unseen.length > 0; y += 8) {
+    scrollTo(0, y);
+    unseen = unseen.filter(whatHides);
+  }
+  scrollTo(0, start);
+  return unseen.map(element => element.ariaLabel ?? element.textContent);
+}
