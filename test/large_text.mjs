@@ -1,12 +1,26 @@
 #!/usr/bin/env node
-// With large text on a small phone, the crates can still be packed, by touch or by keyboard.
+// At font sizes 16 to 24, in windows of 360 by 640 and up, everything can be scrolled into sight,
+// and nothing covers the control that has the focus.
 import assert from "node:assert/strict";
 import { withTab } from "./support/chromium.mjs";
 import { savesOfGame } from "./support/mabel.mjs";
 
 const controls = "main button, main select";
 
+// The cards are two, three or seven across, so these have the narrowest window of each layout.
+const windows = [[360, 640], [375, 667], [390, 800], [561, 640], [1041, 640]];
+const laterPrompts = ["Mabel sits", "Knock", "Caught", "Day 2", "Pallet 3", "Office dog"];
+
+async function checkFocus(tab, where) {
+  const fault = await tab.run(
+    selector => document.activeElement.matches(selector) ? whatHides(document.activeElement) : null,
+    controls,
+  );
+  assert.equal(fault, null, `${where}, with the focus`);
+}
+
 async function checkReach(tab, where) {
+  await checkFocus(tab, where);
   const unseen = await tab.run(selector => neverInSight(selector), `${controls}, .forecast, .prompt :is(h2, p)`);
   assert.deepEqual(unseen, [], `${where}: these can't be scrolled into sight`);
 
@@ -17,14 +31,14 @@ async function checkReach(tab, where) {
   for (const isBackward of [false, true]) {
     for (let press = 1; press < count; press++) {
       await tab.pressTab(isBackward);
-      assert.equal(await tab.run(() => whatHides(document.activeElement)), null, `${where}, with the focus`);
+      await checkFocus(tab, where);
     }
   }
 }
 
 await withTab(async tab => {
   const saveAt = await savesOfGame(tab);
-  for (const [width, height] of [[360, 640], [375, 667], [390, 800]]) {
+  for (const [width, height] of windows) {
     await tab.setWindow(width, height, 24);
     for (const heading of ["Meet Mabel", "Day 4"]) {
       await tab.open(saveAt(heading));
@@ -32,5 +46,34 @@ await withTab(async tab => {
       assert.equal(await tab.run(() => document.querySelectorAll(".crate-controls :is(select, button)").length), 30);
       await checkReach(tab, `${width} by ${height} at size 24, at "${heading}"`);
     }
+  }
+
+  // The window and the font can change while the page is open.
+  for (const size of [16, 18, 20, 22]) {
+    await tab.open(saveAt("Day 4"));
+    for (const [width, height] of [[360, 640], [561, 640]]) {
+      await tab.setWindow(width, height, size);
+      await tab.settle();
+      await checkReach(tab, `${width} by ${height} at size ${size}`);
+    }
+  }
+
+  await tab.setWindow(360, 640, 24);
+  for (const heading of laterPrompts) {
+    await tab.open(saveAt(heading));
+    await checkReach(tab, `at "${heading}"`);
+  }
+
+  // All five props are out, so each of these is refused with a toast.
+  await tab.open(saveAt("Meet Mabel"));
+  for (const crate of [6, 4, 1]) {
+    await tab.run(label => {
+      const button = document.querySelector(`[aria-label="${label}"]`);
+      button.focus();
+      scrollBy(0, button.getBoundingClientRect().top - 140);
+      button.click();
+    }, `Puddle on crate ${crate}`);
+    await tab.settle();
+    await checkFocus(tab, "under a toast");
   }
 });
