@@ -45,7 +45,7 @@ The logbook marks each sit in a lesson with its treat or lack of one, and gives 
 
 ## What's proved
 
-These hold for every puppy and every sequence of moves, but not always once a save has been edited. All but the last are about the game's rules, and not the page. What the page shows, which move a button makes, that she walks on to each crate, and saving are only tested.
+These hold for every puppy and every sequence of moves, but not always once a save has been edited. All but the last two are about the game's rules, and not the page. What the page shows, which move a button makes, that she walks on to each crate, and saving are only tested.
 
 - **She never reads the answer.** Whether she sits is decided from her trust and a crate's clues: its smell, its props and whether it's last. She treats sealed mold exactly as she does fresh fruit, and her trust in a cue that isn't there makes no difference.
 - **Her wag is honest.** The wag that's recorded at a crate is the total of her trust, at that moment, in the cues there, with a speck counting two thirds. She sat if it's 60 or more, and otherwise she didn't.
@@ -66,6 +66,7 @@ These hold for every puppy and every sequence of moves, but not always once a sa
 - **Every puppy's shift has seven moldy crates, and none is sealed,** so a good nose can be perfect. Her seed decides only the order of each pallet's crates.
 - **The game can't get stuck or go on forever.** Until she's graded, there's always a move that takes the course on, and it ends after a limited number of those. Any other move changes nothing but the row that you're laying out.
 - **No move crashes the game,** even in an edited save. Nor does making a puppy, or working out the notebook, the grades that it allows, a forecast, the prompt's words, her past trusts for the chart or where she walks.
+- **Pinning leaves room.** Given their sizes, the picture and the prompt are pinned only if that leaves 100 pixels of the window clear. Measuring them, and scrolling to the focus, are only tested.
 - **Starting over replaces your dog only after you've said yes.** That nothing else saves over your game is only tested. If the save is erased, or can't be read when the page opens, you get a new puppy without being asked.
 
 ## What's checked as it runs
@@ -83,6 +84,7 @@ A save is tested against its types' claims whenever it's read. If it can't be de
 - That Enter and Space change nothing on a new morning, in 20 ways that one can come.
 - Who has the focus when she sits or finishes a row, from each control that Tab reaches, and after mixes of keys, clicks, taps and dialogs.
 - That each prompt of one whole game is in sight when it comes, in four sizes of window, wherever the page was scrolled to.
+- That everything can be reached, and the focus is uncovered, in samples of those font sizes, windows and prompts. They're listed in test/large_text.mjs.
 - That you're told of a save that can't be read, and that the notice is in sight and covers no control in seven sizes of window. Its markup for screen readers is tested, but it hasn't been tried with one.
 - What the page shows: the words, figures, logbook, bars, bands, forecasts and chart, the ending for each grade, and a few pixels of the props, fruit, lids, meters, thought bubble, vest and confetti. Also reloads, two tabs, double clicks, full storage, damaged saves, taps on a phone, and that she stays in sight in seven sizes of window.
 
@@ -97,6 +99,7 @@ The rest of the artwork was checked by eye. Which sound goes with which move is 
 - Nothing that she does takes the focus from a control outside the prompt that you reached by the keyboard. It stays there when she sits and when she finishes a row, and Tab still reaches the prompt's buttons. Otherwise the main button takes the focus, also after a click or a tap on Mute or Hurry, even one that you had tabbed to. A dialog gives the focus back as it found it, however you close it, unless it brings a new puppy.
 - A save that can't be read is never replaced without your being told. The page opens with "Your saved game couldn't be read, so here is a new puppy." That's in sight, covers no control and is announced to a screen reader. It stays, through reloads too, until the first move or a new puppy, and a move that's refused doesn't count. The old text then goes under the key `course.unread`, which the page never reads or offers as a file.
 - If the save goes bad while the page is open, that tab keeps its dog. Its next move puts the text aside in the same way, and a toast that stays until it's dismissed says "Your saved game couldn't be read, so this one has taken its place."
+- At font sizes 16 to 24, in windows of 360 by 640 and up, every control and forecast can be scrolled wholly into sight, and the control with the focus is uncovered. The prompt stays at the bottom of the window, and on a phone the picture stays at the top, as long as that leaves 100 pixels for the crates' cards. Where it doesn't, the picture scrolls with the page, and if that isn't enough, so does the prompt.
 - With ordinary text, in windows of 360 by 640 and up, each new prompt's heading and buttons are in sight. If you've scrolled past the prompt, the page scrolls back to it, also after a reload.
 - An edited save that breaks no claim is played. It's your own dog.
 - The notebook isn't saved. It's worked out from the logbook and the row that's under way, so an edit to a save's logbook changes it too.
@@ -110,6 +113,6 @@ The rest of the artwork was checked by eye. Which sound goes with which move is 
 
 ## The code
 
-In site/src, rules/ is the game, with no vars or views. There, notebook.stet has the rules for ranges, evidence.stet applies them to a game, forecast.stet looks ahead along a row, and readiness.stet finds the grades that they allow. words/ has what the page says, scene/ has the drawing and her movement, and views/ has the markup. game.stet joins them and saves, and focus.stet knows whether the keyboard put the focus where it is.
+In site/src, rules/ is the game, with no vars or views. There, notebook.stet has the rules for ranges, evidence.stet applies them to a game, forecast.stet looks ahead along a row, and readiness.stet finds the grades that they allow. words/ has what the page says, scene/ has the drawing and her movement, and views/ has the markup. game.stet joins them and saves, focus.stet knows whether the keyboard put the focus where it is, and pinning.stet measures the picture and the prompt to see whether they can stay put. The scripts in test/ drive the built page in Chromium, with settings that a page test can't choose.
 
 It uses Stet's look, icons, dialog, toasts, tooltips and data table. It leaves out extra/sortable, since the six places are fixed and are repacked where they stand. It leaves out widgets/shortcuts, since after a sit or a row the main button takes the focus, and Enter presses it. The notice that comes with a new puppy isn't a toast, since it has to go at the first move, and mustn't cover a control.

@@ -34,9 +34,20 @@ h1 { margin: 0; font-size: 1.5rem; font-weight: 700; color: #24504f }
 
 canvas { display: block; width: 100% }
 
-/* These leave room for the prompt under whatever is scrolled to. */
-canvas { scroll-margin-bottom: 108px }
-select, .props button { scroll-margin-bottom: 264px }
+.pins-picture canvas { position: sticky; top: 0; z-index: 1 }
+.pins-prompt .prompt { position: sticky; bottom: 0; z-index: 2; box-shadow: 0 -1px var(--edge) }
+
+/* These keep whatever is scrolled to clear of all that stays put. */
+canvas { scroll-margin-bottom: var(--pinned-prompt) }
+.prompt, .prompt button { scroll-margin-top: var(--floating) }
+
+/* Where there's room, a control also brings the forecast under it into sight. */
+select, .props button {
+  --above: max(var(--pinned-picture), var(--floating));
+  --spare: 100svh - var(--above) - var(--pinned-prompt) - 5rem;
+  scroll-margin-top: calc(var(--above) + 8px);
+  scroll-margin-bottom: calc(var(--pinned-prompt) + clamp(8px, var(--spare), 7rem));
+}
 
 .emblem { width: 22px; height: 22px; flex: none }
 
@@ -97,21 +108,8 @@ select, .props button { scroll-margin-bottom: 264px }
 
 @media (max-width: 560px) {
   main { padding-inline: 8px }
-  canvas { scroll-margin-bottom: 220px }
-  select, .props button { scroll-margin-bottom: 314px }
   .note { padding-inline: 10px }
   .wags { grid-template-columns: repeat(6, 40px); column-gap: 2px }
   .wags .emblem { width: 12px }
   .under-crates:has(select) { grid-template-columns: repeat(2, minmax(0, 1fr)) }
-}
-
-/* The prompt's button takes the focus. Out of sight, it would pull the page away from the picture. */
-@media (min-height: 480px), (min-width: 561px) and (min-height: 360px) {
-  .prompt { position: sticky; bottom: 0; z-index: 2; box-shadow: 0 -1px var(--edge) }
-}
-
-/* On a tall phone, the cards scroll between the picture and the prompt. */
-@media (max-width: 560px) and (min-height: 640px) {
-  html { scroll-padding-top: 280px }
-  canvas { position: sticky; top: 0; z-index: 1 }
 }

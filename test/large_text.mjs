@@ -70,7 +70,8 @@ await withTab(async tab => {
     await tab.run(label => {
       const button = document.querySelector(`[aria-label="${label}"]`);
       button.focus();
-      scrollBy(0, button.getBoundingClientRect().top - 140);
+      const nextToastAt = Math.max(140, document.querySelector(".toasts").getBoundingClientRect().bottom);
+      scrollBy(0, button.getBoundingClientRect().top - nextToastAt - 10);
       button.click();
     }, `Puddle on crate ${crate}`);
     await tab.settle();

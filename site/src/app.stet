@@ -2,6 +2,7 @@ import widgets/dialog
 import widgets/toasts
 import widgets/tooltips
 import ./game
+import ./pinning
 import ./rules/diary { shift_tally }
 import ./rules/evidence { notebook_of }
 import ./sound { BrowserSpeaker, Speaker }
@@ -23,7 +24,15 @@ claim before game.adopt_puppy(_) { dialog.confirm returned true }
 view Page() {
   live notebook = notebook_of(game.current)
 
-  <main class="light">
+  <main
+    class="light"
+    class.pins-picture={pinning.current.picture > 0}
+    class.pins-prompt={pinning.current.prompt > 0}
+    style.--pinned-picture="{pinning.current.picture}px"
+    style.--pinned-prompt="{pinning.current.prompt}px"
+    style.--floating="{pinning.current.floating}px"
+    on.mount={pinning.follow_sizes()}
+  >
     <Masthead course={game.current}/>
     <section class="warehouse" aria-label="The warehouse">
       if game.has_lost_save { <SaveNotice/> }

@@ -2,6 +2,7 @@
 import icons { Icon }
 import ../focus
 import ../game
+import ../pinning
 import ../rules/course { Course, Move }
 import ../rules/cues { shortcuts }
 import ../rules/diary { Occasion }
@@ -21,7 +22,11 @@ pub view Prompt(course: Course) {
 
     // As she sets off it's the picture that's scrolled to, and for a lost save it's the notice.
     is_setting_off = course.phase is :searching(_) and course.search.visits.is_empty()
-    if not is_setting_off and not game.has_lost_save { Window.scroll_into_view("prompt") }
+    if is_setting_off or game.has_lost_save { return }
+    await pinning.show("#prompt")
+
+    // If the window can't show both, the control with the focus comes first.
+    pinning.show_focus()
   }
 
   // The next button takes the focus, so a key that's held down would press that one too.

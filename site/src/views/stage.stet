@@ -1,6 +1,7 @@
 // The canvas, and the loop that keeps it moving.
 import browser
 import ../game
+import ../pinning
 import ../scene/camera { Camera }
 import ../scene/floor_plan
 import ../scene/pen { Pen }
@@ -54,11 +55,13 @@ fn repack_crate(event: PointerEvent) {
 
 // The cards under the canvas say what it shows, and can do all that a click on it does.
 pub view Stage() {
-  // In a small window, the trainer may have scrolled past the picture to pack the crates.
+  // In a small window, the trainer may have scrolled past the picture to pack the crates. Or a
+  // taller prompt may have unpinned it.
   task show_her_search {
     run while game.current.phase is :searching(_)
+    restart on pinning.current.picture
 
-    Window.scroll_into_view("picture")
+    await pinning.show("#picture")
   }
 
   <canvas
