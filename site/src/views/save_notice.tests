@@ -1,6 +1,6 @@
 import json
 import test_tabs { BrowserTab, css, open_blank_tab, open_tab, role, wait }
-import ../players { headline, open_with_save, saved_course }
+import ../players { headline, is_in_plain_sight, open_with_save, resume, saved_course, wait_for }
 import ../rules/trainers { drilled }
 import ../scene/floor_plan
 
@@ -112,4 +112,22 @@ test "no control moves when the notice goes" {
   before = tab.bounding_boxes(css("canvas, select, .props button"))
   tab.click("Clear the row")
   expect tab.bounding_boxes(css("canvas, select, .props button")) == before
+}
+
+const unsaved = "Your changes couldn't be saved on this device."
+
+test "with storage full on a phone, the notice is in sight, and a tap still gives the treat" {
+  set_time_limit(120s)
+  window = each((390, 800), (360, 640))
+  tab = resume(drilled(0, 0), window: window)
+  tab.set_storage_full(true)
+  tab.click("Send her in")
+  wait_for(tab, "Mabel sits at crate 2, and it's moldy!")
+  alert = css("[role=alert]", showing: unsaved)
+  expect is_in_plain_sight(tab, alert, window)
+  box = tab.bounding_box(alert)
+  expect not tab.bounding_boxes(css("header button, .prompt")).any(other => other.overlaps(box))
+
+  tab.tap("Give a treat")
+  expect tab.is_visible("Wag 80, sat, got a treat")
 }
