@@ -86,6 +86,7 @@ A save is tested against its types' claims whenever it's read. If it can't be de
 - That each prompt of one whole game is in sight when it comes, in four sizes of window, wherever the page was scrolled to.
 - That everything can be reached, and the focus is uncovered, in samples of those font sizes, windows and prompts. They're listed in test/large_text.mjs.
 - That you're told of a save that can't be read, and that the notice is in sight and covers no control in seven sizes of window. Its markup for screen readers is tested, but it hasn't been tried with one.
+- That the notice of a failed save is in sight and covers no control, at five kinds of prompt in five windows.
 - What the page shows: the words, figures, logbook, bars, bands, forecasts and chart, the ending for each grade, and a few pixels of the props, fruit, lids, meters, thought bubble, vest and confetti. Also reloads, two tabs, double clicks, full storage, damaged saves, taps on a phone, and that she stays in sight in seven sizes of window.
 
 The rest of the artwork was checked by eye. Which sound goes with which move is tested, and so is the silence while muted or before the first click, but nobody has listened to them.
@@ -101,6 +102,7 @@ The rest of the artwork was checked by eye. Which sound goes with which move is 
 - If the save goes bad while the page is open, that tab keeps its dog. Its next move puts the text aside in the same way, and a toast that stays until it's dismissed says "Your saved game couldn't be read, so this one has taken its place."
 - At font sizes 16 to 24, in windows of 360 by 640 and up, every control and forecast can be scrolled wholly into sight, and the control with the focus is uncovered. The prompt stays at the bottom of the window, and on a phone the picture stays at the top, as long as that leaves 100 pixels for the crates' cards. Where it doesn't, the picture scrolls with the page, and if that isn't enough, so does the prompt.
 - With ordinary text, in windows of 360 by 640 and up, each new prompt's heading and buttons are in sight. If you've scrolled past the prompt, the page scrolls back to it, also after a reload.
+- If a save fails, "Your changes couldn't be saved on this device." is announced, and hangs on the picture's wall until it's dismissed or a save works. Once that has scrolled away it stays at the top of the window, where a control can be scrolled under it, as under the picture, but never Tabbed under it.
 - An edited save that breaks no claim is played. It's your own dog.
 - The notebook isn't saved. It's worked out from the logbook and the row that's under way, so an edit to a save's logbook changes it too.
 - The line about her shift doesn't always name one grade. It's part of the notebook, which must give away no secret, and her real grade could tell you which prop the guard used. So it can be a range, mostly before the first inspection and after the guard. On her first morning it's "anywhere from Office dog to Top dog", since the notebook knows nothing of how puppies arrive.
@@ -115,4 +117,4 @@ The rest of the artwork was checked by eye. Which sound goes with which move is 
 
 In site/src, rules/ is the game, with no vars or views. There, notebook.stet has the rules for ranges, evidence.stet applies them to a game, forecast.stet looks ahead along a row, and readiness.stet finds the grades that they allow. words/ has what the page says, scene/ has the drawing and her movement, and views/ has the markup. game.stet joins them and saves, focus.stet knows whether the keyboard put the focus where it is, and pinning.stet measures the picture and the prompt to see whether they can stay put. The scripts in test/ drive the built page in Chromium, with settings that a page test can't choose.
 
-It uses Stet's look, icons, dialog, toasts, tooltips and data table. It leaves out extra/sortable, since the six places are fixed and are repacked where they stand. It leaves out widgets/shortcuts, since after a sit or a row the main button takes the focus, and Enter presses it. The notice that comes with a new puppy isn't a toast, since it has to go at the first move, and mustn't cover a control.
+It uses Stet's look, icons, dialog, toasts, notices, tooltips and data table. It leaves out extra/sortable, since the six places are fixed and are repacked where they stand. It leaves out widgets/shortcuts, since after a sit or a row the main button takes the focus, and Enter presses it. The notice that comes with a new puppy isn't a toast, since it has to go at the first move, and mustn't cover a control.

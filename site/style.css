@@ -25,6 +25,7 @@ main {
 h1 { margin: 0; font-size: 1.5rem; font-weight: 700; color: #24504f }
 
 .warehouse {
+  grid-area: 2 / 1;
   position: relative;
   overflow: clip;
   border-radius: 16px;
@@ -61,6 +62,7 @@ select, .props button {
 .figures div { display: flex; justify-content: space-between; gap: 6px }
 .figures dd { margin: 0; font-weight: 700 }
 
+main:has(#unsaved-notice p) #save-notice { top: 2.5rem }
 .toasts { --toasts-inset: 4.5rem 1rem auto auto }
 
 .result { display: grid; gap: 4px; place-content: center; justify-items: center; text-align: center; font-size: .85rem }
@@ -80,7 +82,7 @@ select, .props button {
 .is-false_alarm { background: #ffdfa3; color: #714200 }
 .is-correct_pass { background: #e9e6dc; color: #45433b }
 
-.notes { display: grid; grid-template-columns: minmax(0, 1fr) minmax(0, 2.2fr); gap: 12px; align-items: start }
+.notes { display: grid; grid-area: 3 / 1; grid-template-columns: minmax(0, 1fr) minmax(0, 2.2fr); gap: 12px; align-items: start }
 .note { display: grid; grid-template-columns: minmax(0, 1fr); gap: 10px; padding: 16px 18px; border-radius: 16px; background: var(--card); box-shadow: 0 0 0 1px var(--edge) }
 .note h2 { font: 700 1.1rem var(--font-heading); color: #24504f }
 .note p { font-size: .88rem; color: #5f5443 }

@@ -64,6 +64,10 @@ await withTab(async tab => {
     await checkReach(tab, `at "${heading}"`);
   }
 
+  await tab.open("a save that can't be read");
+  assert.equal(await tab.run(() => whatHides(document.querySelector("#save-notice"))), null);
+  await checkReach(tab, "with a lost save");
+
   // All five props are out, so each of these is refused with a toast.
   await tab.open(saveAt("Meet Mabel"));
   for (const crate of [6, 4, 1]) {

@@ -15,6 +15,7 @@ import ./views/results { Results, ShiftScore }
 import ./views/revelation { Revelation }
 import ./views/save_notice { SaveNotice }
 import ./views/stage { Stage }
+import ./views/unsaved_notice { UnsavedNotice }
 
 with Speaker = BrowserSpeaker {}
 
@@ -34,6 +35,7 @@ view Page() {
     on.mount={pinning.follow_sizes()}
   >
     <Masthead course={game.current}/>
+    <UnsavedNotice/>
     <section class="warehouse" aria-label="The warehouse">
       if game.has_lost_save { <SaveNotice/> }
       // The picture sticks only as far as the end of this, so it never rides over the prompt.

@@ -7,7 +7,7 @@ import ./views/pins { Pins, Sizes, pins_for }
 pub var current = Pins { prompt: 1 }
 
 // These can lie over a control.
-const covers = "#picture, #prompt, .toasts"
+const covers = "#picture, #prompt, #unsaved-notice, .toasts"
 
 pub fn follow_sizes() {
   observer = ResizeObserver(_ => measure())
@@ -20,12 +20,13 @@ fn measure() {
   height = document.element("html").client_height
   was_clear = focused_control() is some(control) and is_clear(control, height)
   toasts = box_of(".toasts")
+  toasts_bottom = if toasts.height > 0.0 { toasts.bottom } else { 0.0 }
   @current = pins_for(Sizes {
     width: pixels(window.inner_width),
     height,
     picture: pixels(box_of("#picture").height),
     prompt: pixels(box_of("#prompt").height),
-    floating: if toasts.height > 0.0 { pixels(toasts.bottom) } else { 0 },
+    floating: pixels(max(toasts_bottom, box_of("#unsaved-notice").height)),
   })
 
   // A control that the player has scrolled away from is left where it is.

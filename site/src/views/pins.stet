@@ -3,7 +3,8 @@
 // This is enough for a control or a forecast, with the largest text.
 const least_room = 100
 
-// These are in pixels. Toasts float over the top of the window, as far down as `floating`.
+// These are in pixels. Toasts and notices float over the top of the window, as far down as
+// `floating`.
 pub data Sizes { width: Size, height: Size, picture: Size, prompt: Size, floating: Size }
 
 // How much of the window each of them can cover, which is 0 for one that scrolls with the page.

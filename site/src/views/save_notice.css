@@ -2,9 +2,9 @@
 p {
   position: absolute;
   inset: 12px 12px auto;
-  z-index: 2;
+  z-index: 3;
   width: fit-content;
   margin: 0 auto;
   font-weight: 600;
-  scroll-margin-top: 120px;
+  scroll-margin-block: 120px var(--pinned-prompt);
 }
