@@ -1,9 +1,12 @@
 import random
-import ../rules/course { Course }
+import ../rules/course { Course, Move }
 import ../rules/crates { Contents, Crate, Place }
+import ../rules/evidence { notebook_of }
+import ../rules/forecast { outlook, wag_at }
 import ../rules/mind { Mind }
 import ../rules/tally { Reward }
-import ../rules/trainers { random_move }
+import ../rules/trainers { after, after_row, random_move }
+import ./narration { line }
 
 // She sat if there's a reward. The crate in place 5 has a shortcut, since it's the last.
 fn advice_for(contents: Contents, reward: Reward?, place: Place = 5) -> Text {
@@ -70,4 +73,52 @@ test "however she's trained, the advice after a lesson is true" (seed: u32) {
       expect is_true(words, visits, morning, course.mind)
     }
   }
+}
+
+// Her second morning, after her old trainer's row with this answer to each sit, and a right guess.
+fn second_morning(seed: u32, reward: Reward) -> Course {
+  var course = after(Course(seed), [:send_in])
+  while course.phase is :searching(_) { course = after(course, [:sniff, :answer(reward)]) }
+  after(after_row(course, [:go_on, :guess(course.puppy.habit)]), [:go_on])
+}
+
+fn forecast_after(course: Course, moves: [Move], place: Place) -> (Text, Text) {
+  row = after(after(course, [:clear]), moves).layout.row
+  wag = wag_at(notebook_of(course), row, place)
+  (wag.text(), outlook(wag).label)
+}
+
+test "if Mabel had no treats, day 2 says to add more props" {
+  course = second_morning(0, :nothing)
+  expect course.mind.levels == [10, 36, 10, 10, 10, 10]
+  expect not line(course).detail.contains("so that she sits there")
+  expect line(course).detail.contains("add more props")
+  moves: List<Move> = [
+    :pack(0, :rotten), :toggle(0, :tape), :toggle(0, :puddle), :toggle(0, :sticker),
+  ]
+  expect forecast_after(course, moves, 0) == ("66", "Will sit")
+}
+
+test "if Pepper had no treat, day 2 says to put the mold in the last crate" {
+  course = second_morning(4, :nothing)
+  expect course.mind.levels == [10, 10, 10, 10, 10, 48]
+  expect line(course).detail.contains("put the mold in the last crate, with props")
+  expect forecast_after(course, [:pack(5, :rotten), :toggle(5, :tape)], 5) == ("68", "Will sit")
+}
+
+test "if they had their treats, day 2 has its usual advice" {
+  expect line(second_morning(0, :treat)).detail
+    == "Keep her shortcut on the mold for now, so that she sits there. Put it on fresh crates too, "
+      + "where it earns her nothing."
+  expect line(second_morning(4, :treat)).detail
+    == "Keep the last crate fresh, so that it earns her nothing. To get her to sit beside mold "
+      + "elsewhere, pile props on it for now."
+}
+
+test "one more cue isn't promised to earn a sit when none would" {
+  moves: List<Move> = [:clear, :pack(0, :speck), :toggle(1, :tape), :send_in]
+  course = after_row(Course(0), moves)
+  expect course.mind.levels == [10, 48, 10, 10, 10, 10]  // A speck with tape gets a wag of 54.
+  expect line(course).detail.starts_with("She walked past mold")
+  expect not line(course).detail.contains("Add a cue that she likes")
 }
