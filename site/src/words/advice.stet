@@ -1,22 +1,30 @@
 // A word of advice around a lesson. It goes only by what the trainer could see, so it gives away
 // nothing that's in her head.
 import ../rules/cues { Shortcut, shortcuts }
+import ../rules/lure { Lure, lure_for }
+import ../rules/notebook { Notebook }
 import ../rules/tally { Visit }
 
 // The other mornings have news of their own.
-pub fn before_lesson(day: Int, exposed: Shortcut?) -> Text {
+pub fn before_lesson(day: Int, notebook: Notebook, exposed: Shortcut?) -> Text {
   match day {
-    2 if exposed == :last =>
-      "Keep the last crate fresh, so that it earns her nothing. To get her to "
-        + "sit beside mold elsewhere, pile props on it for now."
-    2 => "Keep her shortcut on the mold for now, so that she sits there. Put it on fresh crates "
-      + "too, where it earns her nothing."
+    2 if exposed is some(shortcut) => how_to_use(lure_for(notebook, shortcut))
     3 => "Will she sit for a bare rotten crate yet? Once she does, mold gets all the credit."
     5 => "Real mold is often just a speck, which smells two thirds as strong. She has to trust "
       + "mold by 90 to find one unaided."
     6 => "Weak shortcuts add up. Stack a few on a fresh crate, and see if she falls for it."
     8 => "Real crates come taped, wet and stickered, often several at once. Is she ready?"
     else => "This is her last lesson. The truck comes tonight."
+  }
+}
+
+fn how_to_use(lure: Lure) -> Text {
+  match lure {
+    :shortcut(_) =>
+      "Keep her shortcut on the mold for now, so that she sits there. Put it on fresh "
+        + "crates too, where it earns her nothing."
+    :props_elsewhere => "Keep the last crate fresh, so that it earns her nothing. To get her to "
+      + "sit beside mold elsewhere, pile props on it for now."
   }
 }
 

@@ -4,6 +4,8 @@ import ../rules/crates { Contents, Crate, Place }
 import ../rules/evidence { notebook_of }
 import ../rules/forecast { outlook, wag_at }
 import ../rules/mind { Mind }
+import ../rules/cues { Clues, Prop, props }
+import ../rules/diary { exposed }
 import ../rules/tally { Reward }
 import ../rules/trainers { after, after_row, random_move }
 import ./narration { line }
@@ -28,8 +30,9 @@ test "the advice fits what happened" {
 }
 
 test "nobody is told to put the last place on several crates" {
-  expect before_lesson(2, :last).starts_with("Keep the last crate fresh")
-  expect before_lesson(2, :tape).contains("Put it on fresh crates too")
+  trusting = Notebook.pinned_to(Mind { levels: [60; 6] })
+  expect before_lesson(2, trusting, :last).starts_with("Keep the last crate fresh")
+  expect before_lesson(2, trusting, :tape).contains("Put it on fresh crates too")
 }
 
 test "after one find with no treat and one with, she isn't said to trust her nose less" {
@@ -121,4 +124,82 @@ test "one more cue isn't promised to earn a sit when none would" {
   expect course.mind.levels == [10, 48, 10, 10, 10, 10]  // A speck with tape gets a wag of 54.
   expect line(course).detail.starts_with("She walked past mold")
   expect not line(course).detail.contains("Add a cue that she likes")
+}
+
+// Whether she sits at this crate when it's alone in the row. It fails if the supplies run out.
+fn sits_at(morning: Course, crate: Crate, place: Place) -> Bool {
+  moves = [Move.clear, Move.pack(place, crate.contents)]
+    + crate.props.map(prop => Move.toggle(place, prop))
+  after_row(after(morning, moves), [:send_in]).search.visits[place].sat
+}
+
+// Her second morning, after any row, any answers and any guess.
+fn any_second_morning(seed: u32) -> Course {
+  var course = Course(seed), rng = random.new(seed)
+  if rng.chance(0.7) { course.play(:clear) }
+  for _ in 0..rng.below(20) {
+    place = Place(rng.below(6))
+    prop = if rng.chance(0.5) {
+      Prop.of(course.puppy.habit) else :tape
+    } else {
+      props[rng.below(4)]
+    }
+
+    move: Move = if rng.chance(0.3) {
+      :pack(place, Contents.all[rng.below(4)])
+    } else {
+      :toggle(place, prop)
+    }
+
+    course.play(move) catch _ { continue }
+  }
+
+  course.play(:send_in)
+  while course.day == 1 {
+    course.play(random_move(edit rng)) catch _ { continue }
+  }
+
+  course
+}
+
+test "whatever was done on day 1, day 2's words get her to sit, and are the usual ones if those do" {
+  var seen = Set<Text>()
+  for seed in 0..600 {
+    morning = any_second_morning(u32(seed))
+    words = line(morning).detail
+    piled = Crate { contents: :rotten, props }
+    (usual, usual_crate, other, other_place) = match Prop.of(exposed(morning.diary) else :last) {
+      some(prop) => (
+        "Keep her shortcut on the mold",
+        Crate { contents: :rotten, props: [prop] },
+        "add more props",
+        0,
+      )
+      none => ("mold elsewhere, pile props on it", piled, "put the mold in the last crate", 5)
+    }
+
+    if sits_at(morning, usual_crate, 0) {
+      expect words.contains(usual)
+    } else {
+      expect not words.contains(usual) and words.contains(other)
+      expect sits_at(morning, piled, Place(other_place))
+    }
+
+    seen.add(words)
+  }
+
+  expect seen.size == 4
+}
+
+test "however she's trained, one more cue earns a sit if the advice says so" (seed: u32) {
+  var course = Course(seed), rng = random.new(seed)
+  while course.phase != :graduated {
+    course.play(random_move(edit rng)) catch _ { continue }
+    if not line(course).detail.contains("Add a cue that she likes") { continue }
+    for visit in course.search.visits.filter(visit => visit.clues.has(:mold) and not visit.sat) {
+      with_one_more = props.map(prop => Clues { ..visit.clues, props: visit.clues.props + [prop] })
+        + [Clues { ..visit.clues, is_last: true }]
+      expect with_one_more.any(clues => course.mind.sits(clues))
+    }
+  }
 }

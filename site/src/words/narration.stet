@@ -2,6 +2,7 @@
 import ../rules/course { Course }
 import ../rules/cues { Clues }
 import ../rules/diary { exposed, shift_tally }
+import ../rules/evidence { notebook_of }
 import ../rules/mind { wag_to_sit }
 import ../rules/puppy { guard_biscuits, lesson_count }
 import ../rules/shift { grade, pallet_count }
@@ -72,7 +73,7 @@ fn morning(course: Course) -> Line {
   } else {
     Line {
       title: "Day {course.day} of {lesson_count}. Lay out a lesson.",
-      detail: advice.before_lesson(course.day, exposed(course.diary)),
+      detail: advice.before_lesson(course.day, notebook_of(course), exposed(course.diary)),
     }
   }
 }
