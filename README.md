@@ -39,6 +39,12 @@ It goes by the notebook's ranges alone. If all the trusts that they allow would 
 
 While you lay out a lesson, each crate shows the range of her wag there: "Will sit" if it's all 60 or more, "Will walk on" if it's all under 60, and otherwise "Might sit". It supposes a treat for each find and none for a false alarm. After "Will sit", later crates use that crate's cues as the answer would move them, and after "Might sit" those ranges cover both moved and unmoved. It never changes the notebook.
 
+### The advice
+
+Day 2 says how to get her to sit at a rotten crate, going by the bottoms of the notebook's ranges. If the inspector exposed a prop, it says to keep that on the mold, or to add more props if it wouldn't be enough. If he exposed the last place, it says to pile props on mold elsewhere, or to put the mold in the last crate, with props, if they wouldn't be enough. It doesn't allow for what she learns earlier in your row, which the forecast does.
+
+If she has walked past mold, you're told to add a cue only when the notebook shows that one would do. Otherwise you're told of the crate that always works: a rotten last one, with all four props.
+
 ### The evidence
 
 The logbook marks each sit in a lesson with its treat or lack of one, and gives each inspection its day and tested cue. The closing chart labels each line, and draws lines that run together side by side.
@@ -60,6 +66,8 @@ These hold for every puppy and every sequence of moves, but not always once a sa
 - **The line about her shift is never wrong.** If she worked her shift as she is now, she'd get a grade that the line allows.
 - **That line is no vaguer than the notebook.** Some trusts within the ranges would get its worst grade, and some its best. So it names one grade whenever the ranges settle it. They may never do so, even when you could work out her grade yourself.
 - **The notebook, that line and the forecast give away no secret.** They depend only on what you've done, seen and been told: your rows, answers and guesses, her wags, and the inspector's reports and clipboards. Two games that are alike in those show the same, whatever each dog really trusts, and whichever props the guard used.
+- **She sits for the crate that day 2's advice stands for,** whatever she trusts within the notebook's ranges, and that crate is within the day's supplies. When the notebook is found to show that one more cue would earn a sit, one would. That the words match these findings, and that day 2's first choice is kept wherever it works, is only tested.
+- **The advice gives away no secret.** Two games that are alike in what you've done, seen and been told get the same words, on day 2 and after each lesson.
 - **She can't be trained into a corner where she'll never sit.** On any morning, whatever she has learned, the day's supplies will pack a rotten crate that she sits for. And a dog with the right trusts gets every unsealed crate right, though you may not have days enough left to get her there.
 - **A lesson begins only when you send her in, and searches the row that you laid out.** No other move ends a morning. A change to the layout alters only what you asked, and is refused just when it would need more than the day's supplies.
 - **The course keeps its timetable,** with no row skipped or repeated: nine lessons, inspections on day 1, on one of days 4 to 6 and on day 7 or 8, and then three pallets. Her grade counts those pallets' 18 crates and no others, with the limits given above.
@@ -115,6 +123,6 @@ The rest of the artwork was checked by eye. Which sound goes with which move is 
 
 ## The code
 
-In site/src, rules/ is the game, with no vars or views. There, notebook.stet has the rules for ranges, evidence.stet applies them to a game, forecast.stet looks ahead along a row, and readiness.stet finds the grades that they allow. words/ has what the page says, scene/ has the drawing and her movement, and views/ has the markup. game.stet joins them and saves, focus.stet knows whether the keyboard put the focus where it is, and pinning.stet measures the picture and the prompt to see whether they can stay put. The scripts in test/ drive the built page in Chromium, with settings that a page test can't choose.
+In site/src, rules/ is the game, with no vars or views. There, notebook.stet has the rules for ranges, evidence.stet applies them to a game, forecast.stet looks ahead along a row, readiness.stet finds the grades that they allow, and lure.stet a crate that she's sure to sit for. words/ has what the page says, scene/ has the drawing and her movement, and views/ has the markup. game.stet joins them and saves, focus.stet knows whether the keyboard put the focus where it is, and pinning.stet measures the picture and the prompt to see whether they can stay put. The scripts in test/ drive the built page in Chromium, with settings that a page test can't choose.
 
 It uses Stet's look, icons, dialog, toasts, notices, tooltips and data table. It leaves out extra/sortable, since the six places are fixed and are repacked where they stand. It leaves out widgets/shortcuts, since after a sit or a row the main button takes the focus, and Enter presses it. The notice that comes with a new puppy isn't a toast, since it has to go at the first move, and mustn't cover a control.

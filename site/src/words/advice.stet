@@ -1,7 +1,7 @@
 // A word of advice around a lesson. It goes only by what the trainer could see, so it gives away
 // nothing that's in her head.
 import ../rules/cues { Shortcut, shortcuts }
-import ../rules/lure { Lure, lure_for }
+import ../rules/lure { Lure, is_one_cue_short, lure_for }
 import ../rules/notebook { Notebook }
 import ../rules/tally { Visit }
 
@@ -25,10 +25,17 @@ fn how_to_use(lure: Lure) -> Text {
         + "crates too, where it earns her nothing."
     :props_elsewhere => "Keep the last crate fresh, so that it earns her nothing. To get her to "
       + "sit beside mold elsewhere, pile props on it for now."
+    :more_props =>
+      "Her shortcut on the mold won't be enough for a sit. Put it on a rotten crate, and "
+        + "add more props there until the forecast says “Will sit”."
+    :last_crate =>
+      "To get her to sit, put the mold in the last crate, with props, for now. Make it "
+        + "rotten, and add props until the forecast says “Will sit”."
   }
 }
 
-pub fn after_lesson(visits: [Visit]) -> Str {
+pub fn after_lesson(visits: [Visit], notebook: Notebook) -> Str {
+  passed_mold = visits.filter(visit => visit.clues.has(:mold) and not visit.sat)
   treated = visits.filter(visit => visit.reward == :treat)
   if treated.any(visit => not visit.is_moldy) {
     "You paid her for fresh fruit. That treat credited whatever else was on the crate."
@@ -38,7 +45,9 @@ pub fn after_lesson(visits: [Visit]) -> Str {
     "She found mold and got nothing for it. That sit counted against her nose."
   } else if not visits.any(visit => visit.sat) {
     "She never sat, so she learned nothing. Cues add up: pile several on one crate to tempt her."
-  } else if visits.any(visit => visit.clues.has(:mold) and not visit.sat) {
+  } else if passed_mold.any(visit => not is_one_cue_short(notebook, visit.clues)) {
+    "She walked past mold, and a pass teaches her nothing. One more cue may not earn a sit, but a rotten last crate with all four props always does."
+  } else if not passed_mold.is_empty() {
     "She walked past mold, and a pass teaches her nothing. Add a cue that she likes, to earn a sit."
   } else if visits.any(visit => visit.reward == :nothing) {
     "Fooling her in practice is good news. A sit for nothing weakens every cue on the crate."

@@ -13,9 +13,10 @@ import ./narration { line }
 // She sat if there's a reward. The crate in place 5 has a shortcut, since it's the last.
 fn advice_for(contents: Contents, reward: Reward?, place: Place = 5) -> Text {
   clues = Crate { contents }.clues(place)
-  after_lesson([
-    Visit { clues, wag: 0, sat: reward is not none, is_moldy: contents.is_moldy, reward },
-  ])
+  after_lesson(
+    [Visit { clues, wag: 0, sat: reward is not none, is_moldy: contents.is_moldy, reward }],
+    Notebook(),
+  )
 }
 
 test "the advice fits what happened" {
@@ -45,7 +46,8 @@ test "after one find with no treat and one with, she isn't said to trust her nos
 
   course.play(:sniff)
   expect (Course(0).mind.trust(:mold), course.mind.trust(:mold)) == (10, 18)
-  expect not after_lesson(course.search.visits).contains("trusts her nose less")
+  expect not after_lesson(course.search.visits, notebook_of(course))
+    .contains("trusts her nose less")
 }
 
 // Whether the advice is true of a lesson that took her mind from `was` to `now`.
@@ -72,7 +74,7 @@ test "however she's trained, the advice after a lesson is true" (seed: u32) {
     course.play(random_move(edit rng)) catch _ { continue }
     if course.phase == :reviewing(:lesson) {
       visits = course.search.visits
-      words = after_lesson(visits)
+      words = after_lesson(visits, notebook_of(course))
       expect is_true(words, visits, morning, course.mind)
     }
   }
@@ -124,6 +126,14 @@ test "one more cue isn't promised to earn a sit when none would" {
   expect course.mind.levels == [10, 48, 10, 10, 10, 10]  // A speck with tape gets a wag of 54.
   expect line(course).detail.starts_with("She walked past mold")
   expect not line(course).detail.contains("Add a cue that she likes")
+  expect line(course).detail.ends_with("a rotten last crate with all four props always does.")
+}
+
+test "one more cue is still advised when the notebook shows that it would do" {
+  course = after_row(Course(0), [
+    :clear, :pack(0, :rotten), :toggle(1, :tape), :pack(1, :rotten), :toggle(2, :tape), :send_in,
+  ])
+  expect line(course).detail.ends_with("Add a cue that she likes, to earn a sit.")
 }
 
 // Whether she sits at this crate when it's alone in the row. It fails if the supplies run out.

@@ -2,7 +2,7 @@
 import ../rules/course { Course }
 import ../rules/cues { Clues }
 import ../rules/diary { exposed, shift_tally }
-import ../rules/evidence { notebook_of }
+import ../rules/evidence { keeps_her_secrets, look_alike, notebook_of }
 import ../rules/mind { wag_to_sit }
 import ../rules/puppy { guard_biscuits, lesson_count }
 import ../rules/shift { grade, pallet_count }
@@ -36,7 +36,7 @@ pub fn line(course: Course) -> Line {
     }
     :reviewing(:lesson) => Line {
       title: score(course.search.tally()),
-      detail: advice.after_lesson(course.search.visits),
+      detail: advice.after_lesson(course.search.visits, notebook_of(course)),
     }
     :searching(:shift(pallet)) => Line {
       title: "Her first real shift. Pallet {pallet + 1} of {pallet_count}.",
@@ -48,6 +48,20 @@ pub fn line(course: Course) -> Line {
         + "tonight. The warehouse hires a dog who makes no more than 2.",
     }
     :graduated => ending(course)
+  }
+}
+
+// Two games that look alike to the trainer get the same advice, on day 2 and after any lesson.
+pub proof fn advice_keeps_her_secrets(one: Course, other: Course) {
+  require look_alike(one, other)
+  require one.phase == :reviewing(:lesson) or (one.phase == :planning and one.day == 2)
+  claim line(one).detail == line(other).detail
+
+  keeps_her_secrets(one, other)
+  prove identical(notebook_of(one), notebook_of(other))
+  prove identical(one.search.visits, other.search.visits)
+  prove if one.phase == :planning {
+    one.diary.size == 2 and exposed(one.diary) == exposed(other.diary)
   }
 }
 
