@@ -74,6 +74,31 @@ class Tab {
     await this.send("Page.setFontSizes", { fontSizes: { standard: fontSize } });
   }
 
+  // `scheme` is "dark" for white on black, or "light" for black on white.
+  forceColors(scheme) {
+    const features = [{ name: "forced-colors", value: "active" }, { name: "prefers-color-scheme", value: scheme }];
+    return this.send("Emulation.setEmulatedMedia", { features });
+  }
+
+  // For each match, the rows of pixels that it has on the screen, as luminances from 0 to 1.
+  async pixelsOf(selector) {
+    const { data } = await this.send("Page.captureScreenshot");
+    return this.run(async (selector, data) => {
+      const picture = await createImageBitmap(new Blob([Uint8Array.from(atob(data), c => c.charCodeAt(0))]));
+      const pen = new OffscreenCanvas(picture.width, picture.height).getContext("2d");
+      pen.drawImage(picture, 0, 0);
+      const linear = byte => byte <= 10 ? byte / 3294.6 : ((byte / 255 + 0.055) / 1.055) ** 2.4;
+      return [...document.querySelectorAll(selector)].map(element => {
+        const { x, y, width, height } = element.getBoundingClientRect();
+        return Array.from({ length: Math.round(height) }, (_, row) => {
+          const bytes = pen.getImageData(Math.round(x), Math.round(y) + row, Math.round(width), 1).data;
+          return Array.from({ length: bytes.length / 4 }, (_, at) =>
+            0.2126 * linear(bytes[4 * at]) + 0.7152 * linear(bytes[4 * at + 1]) + 0.0722 * linear(bytes[4 * at + 2]));
+        });
+      });
+    }, selector, data);
+  }
+
   // Opens the page with this text as its saved game.
   async open(save) {
     await this.send("Page.navigate", { url: `${this.address}/blank` });
