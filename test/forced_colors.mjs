@@ -12,11 +12,49 @@ const ink = (row, page) => row.map(pixel => contrast(pixel, page) >= 4.5 ? "#" :
 
 const percent = (at, row) => Math.round(100 * at / row.length);
 
+// Finds what the page says by color, and marks the elements that are only words or only paint.
+function markEvidence() {
+  const shown = [...document.querySelectorAll("main *")]
+    .filter(element => element.getBoundingClientRect().width > 1 && !element.closest("button, select"));
+  const background = element => getComputedStyle(element).background;
+  for (const element of shown.filter(element => element.childElementCount === 0)) {
+    const isPainted = background(element) !== background(document.head);
+    if (element.textContent.trim() || isPainted) element.classList.add("evidence");
+  }
+
+  window.toldApart = shown.flatMap(one => [...one.parentElement.children]
+    .filter(other => one.matches("li, div") && other.tagName === one.tagName && shown.includes(other))
+    .filter(other => background(other) !== background(one))
+    .map(other => [one, other]));
+}
+
+// The siblings that color told apart, and that now have the same look and the same words.
+function nowAlike() {
+  const look = element => {
+    const { background, outlineStyle } = getComputedStyle(element);
+    const leaves = [element, ...element.querySelectorAll("*")].filter(leaf => leaf.childElementCount === 0);
+    const words = leaves.filter(leaf => leaf.offsetWidth > 1).map(leaf => leaf.textContent).join("");
+    return [background, outlineStyle, words.replace(/\d/g, "")].join();
+  };
+  return toldApart.filter(([one, other]) => look(one) === look(other)).map(([one]) => one.outerHTML);
+}
+
 await withTab(async tab => {
   const saveAt = await savesOfGame(tab);
-  await tab.setWindow(1280, 2400);
+  await tab.setWindow(1280, 2600);
   for (const [scheme, page] of [["dark", 0], ["light", 1]]) {
-    await tab.forceColors(scheme);
+    // Whatever shows in color still shows without it.
+    for (const heading of ["Meet Mabel", "Mabel sits", "Knock", "Day 4", "Pallet 3", "Office dog"]) {
+      await tab.forceColors(null);
+      await tab.open(saveAt(heading));
+      await tab.run(markEvidence);
+      await tab.forceColors(scheme);
+      await tab.run(() => document.getAnimations().forEach(transition => transition.finish()));
+      const names = await tab.run(() => [...document.querySelectorAll(".evidence")].map(element => element.outerHTML));
+      const pixels = await tab.pixelsOf(".evidence");
+      const lost = names.filter((_, index) => !pixels[index].some(row => ink(row, page).includes("#")));
+      assert.deepEqual([...lost, ...await tab.run(nowAlike)], [], `${scheme}, at "${heading}": these are lost`);
+    }
 
     await tab.open(saveAt("Meet Mabel"));
     const tracks = await tab.pixelsOf(".track");

@@ -74,9 +74,9 @@ class Tab {
     await this.send("Page.setFontSizes", { fontSizes: { standard: fontSize } });
   }
 
-  // `scheme` is "dark" for white on black, or "light" for black on white.
+  // `scheme` is "dark" for white on black, "light" for black on white, or null to stop forcing.
   forceColors(scheme) {
-    const features = [{ name: "forced-colors", value: "active" }, { name: "prefers-color-scheme", value: scheme }];
+    const features = scheme ? [{ name: "forced-colors", value: "active" }, { name: "prefers-color-scheme", value: scheme }] : [];
     return this.send("Emulation.setEmulatedMedia", { features });
   }
 
