@@ -95,6 +95,7 @@ A save is tested against its types' claims whenever it's read. If it can't be de
 - That everything can be reached, and the focus is uncovered, in samples of those font sizes, windows and prompts. They're listed in test/large_text.mjs.
 - That you're told of a save that can't be read, and that the notice is in sight and covers no control in seven sizes of window. Its markup for screen readers is tested, but it hasn't been tried with one.
 - That the notice of a failed save is in sight and covers no control, at five kinds of prompt in five windows.
+- That with forced colors on, on black and on white, six screens lose no word, shape or difference that color gave them. Chromium emulates that, and it hasn't been tried in Windows' own high contrast.
 - What the page shows: the words, figures, logbook, bars, bands, forecasts and chart, the ending for each grade, and a few pixels of the props, fruit, lids, meters, thought bubble, vest and confetti. Also reloads, two tabs, double clicks, full storage, damaged saves, taps on a phone, and that she stays in sight in seven sizes of window.
 
 The rest of the artwork was checked by eye. Which sound goes with which move is tested, and so is the silence while muted or before the first click, but nobody has listened to them.
@@ -109,7 +110,7 @@ The rest of the artwork was checked by eye. Which sound goes with which move is 
 - A save that can't be read is never replaced without your being told. The page opens with "Your saved game couldn't be read, so here is a new puppy." That's in sight, covers no control and is announced to a screen reader. It stays, through reloads too, until the first move or a new puppy, and a move that's refused doesn't count. The old text then goes under the key `course.unread`, which the page never reads or offers as a file.
 - If the save goes bad while the page is open, that tab keeps its dog. Its next move puts the text aside in the same way, and a toast that stays until it's dismissed says "Your saved game couldn't be read, so this one has taken its place."
 - At font sizes 16 to 24, in windows of 360 by 640 and up, every control and forecast can be scrolled wholly into sight, and the control with the focus is uncovered. The prompt stays at the bottom of the window, and on a phone the picture stays at the top, as long as that leaves 100 pixels for the crates' cards. Where it doesn't, the picture scrolls with the page, and if that isn't enough, so does the prompt.
-- With ordinary text, in windows of 360 by 640 and up, each new prompt's heading and buttons are in sight. If you've scrolled past the prompt, the page scrolls back to it, also after a reload.
+- With ordinary text, in windows of 360 by 640 and up, each new prompt's heading and buttons are in sight. If you've scrolled past the prompt, the page scrolls back to it, also after a reload, or while you're reading the logbook.
 - If a save fails, "Your changes couldn't be saved on this device." is announced, and hangs on the picture's wall until it's dismissed or a save works. Once that has scrolled away it stays at the top of the window, where a control can be scrolled under it, as under the picture, but never Tabbed under it.
 - An edited save that breaks no claim is played. It's your own dog.
 - The notebook isn't saved. It's worked out from the logbook and the row that's under way, so an edit to a save's logbook changes it too.
@@ -118,6 +119,7 @@ The rest of the artwork was checked by eye. Which sound goes with which move is 
 - The inspector still says her trust in mold after a wrong guess. That's no secret, since his row always has a bare rotten crate.
 - A sit at sealed mold is a find, so the forecast supposes a treat there.
 - A bar is solid up to the bottom of its range, and striped from there to the top.
+- With forced colors on, the bars, the line at 60, today's mark and the chart's labels take the color of text. Past days get a ring, and the logbook names each crate's outcome.
 - To stay apart, the chart's lines move off their exact heights: by one point of trust for two together, and up to five for all six. The bars beside it are exact.
 - A miss costs the same as a false alarm. A hired dog can have missed specks, but never a rotten crate.
 

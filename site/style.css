@@ -115,3 +115,10 @@ main:has(#unsaved-notice p) #save-notice { top: 2.5rem }
   .wags .emblem { width: 12px }
   .under-crates:has(select) { grid-template-columns: repeat(2, minmax(0, 1fr)) }
 }
+
+/* With no color to give a crate's outcome, the logbook shows the word that a screen reader gets. */
+@media (forced-colors: active) {
+  .wags { grid-template-columns: repeat(6, 3.4rem) }
+  .wags > div { grid-row: span 4; border: 1px solid }
+  .wags .sr-only { all: unset; font-size: .7rem; font-weight: 700; line-height: 1.1; text-align: center; white-space: normal }
+}

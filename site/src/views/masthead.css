@@ -12,3 +12,8 @@ li[aria-current=true] { background: var(--banana); color: #3b2a17; box-shadow: 0
   h1 { font-size: 1rem }
   .calendar { order: 1; flex-basis: 100%; justify-content: space-between }
 }
+
+@media (forced-colors: active) {
+  li.past { outline: 1px solid; outline-offset: -1px }
+  li[aria-current=true] { forced-color-adjust: none; background: CanvasText; color: Canvas; box-shadow: none }
+}

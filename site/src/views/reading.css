@@ -22,3 +22,14 @@ li { display: grid; grid-template-columns: 22px 5.2rem 1fr 3.4rem; gap: 8px; ali
   background: repeating-linear-gradient(120deg, currentColor 0 2px, var(--card) 2px 5px);
   box-shadow: inset 0 0 0 1px currentColor;
 }
+
+/* Forced colors would take these backgrounds away. */
+@media (forced-colors: active) {
+  .track {
+    --card: Canvas;
+    forced-color-adjust: none;
+    background-image: linear-gradient(CanvasText 0 0), none;
+  }
+
+  .bar, .band { color: CanvasText }
+}

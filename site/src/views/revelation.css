@@ -12,3 +12,7 @@ section { align-self: stretch; align-content: start }
 @media (max-width: 359px) {
   text { font-size: 10px }
 }
+
+@media (forced-colors: active) {
+  text { fill: CanvasText }
+}
