@@ -58,6 +58,13 @@ await withTab(async tab => {
     }
   }
 
+  // Another device's font can be wider, which the spacing stands in for.
+  await tab.setWindow(1041, 640, 24);
+  await tab.open(saveAt("Day 4"));
+  await tab.run(() => { document.body.style.letterSpacing = "2px"; });
+  await tab.settle();
+  await checkReach(tab, "with wide letters");
+
   await tab.setWindow(360, 640, 24);
   for (const heading of laterPrompts) {
     await tab.open(saveAt(heading));

@@ -1,7 +1,7 @@
 .cupboard { display: grid; gap: 4px; align-content: space-around; padding-inline: 0 }
 .cupboard p { margin: 0 12px; font-size: .75rem; line-height: 1.25; color: #5f5443 }
 
-.crate-controls { display: grid; gap: 6px; align-content: center }
+.crate-controls { display: grid; grid-template-columns: minmax(0, 1fr); gap: 6px; align-content: center }
 
 select { width: 100%; min-width: 0; padding-inline: 7px 24px; font-size: .8rem }
 select.moldy { background-color: #e6f2dc; font-weight: 600 }
