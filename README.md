@@ -43,7 +43,7 @@ While you lay out a lesson, each crate shows the range of her wag there: "Will s
 
 Day 2 says how to get her to sit at a rotten crate, going by the bottoms of the notebook's ranges. If the inspector exposed a prop, it says to keep that on the mold, or to add more props if it wouldn't be enough. If he exposed the last place, it says to pile props on mold elsewhere, or to put the mold in the last crate, with props, if they wouldn't be enough. It doesn't allow for what she learns earlier in your row, which the forecast does.
 
-If she has walked past mold, you're told to add a cue only when the notebook shows that one would do. Otherwise you're told of the crate that always works: a rotten last one, with all four props.
+If she has walked past mold, you're told to add a cue only when the notebook shows that one would do. Otherwise you're told of the crate that always works: a rotten last one, with all four props. If she never sat, you're told to pile up cues, and a dog who trusts nothing needs all six.
 
 ### The evidence
 
@@ -66,7 +66,7 @@ These hold for every puppy and every sequence of moves, but not always once a sa
 - **The line about her shift is never wrong.** If she worked her shift as she is now, she'd get a grade that the line allows.
 - **That line is no vaguer than the notebook.** Some trusts within the ranges would get its worst grade, and some its best. So it names one grade whenever the ranges settle it. They may never do so, even when you could work out her grade yourself.
 - **The notebook, that line and the forecast give away no secret.** They depend only on what you've done, seen and been told: your rows, answers and guesses, her wags, and the inspector's reports and clipboards. Two games that are alike in those show the same, whatever each dog really trusts, and whichever props the guard used.
-- **She sits for the crate that day 2's advice stands for,** whatever she trusts within the notebook's ranges, and that crate is within the day's supplies. When the notebook is found to show that one more cue would earn a sit, one would. That the words match these findings, and that day 2's first choice is kept wherever it works, is only tested.
+- **She sits for the crate that day 2's advice stands for,** whatever she trusts within the notebook's ranges, and that crate is within the day's supplies. A crate that she walked past is judged to be one cue short only if one more would make her sit. That the advice's words say just this, and that day 2's first choice is kept wherever it works, is only tested.
 - **The advice gives away no secret.** Two games that are alike in what you've done, seen and been told get the same words, on day 2 and after each lesson.
 - **She can't be trained into a corner where she'll never sit.** On any morning, whatever she has learned, the day's supplies will pack a rotten crate that she sits for. And a dog with the right trusts gets every unsealed crate right, though you may not have days enough left to get her there.
 - **A lesson begins only when you send her in, and searches the row that you laid out.** No other move ends a morning. A change to the layout alters only what you asked, and is refused just when it would need more than the day's supplies.
@@ -92,7 +92,7 @@ A save is tested against its types' claims whenever it's read. If it can't be de
 - That Enter and Space change nothing on a new morning, in 20 ways that one can come.
 - Who has the focus when she sits or finishes a row, from each control that Tab reaches, and after mixes of keys, clicks, taps and dialogs.
 - That each prompt of one whole game is in sight when it comes, in four sizes of window, wherever the page was scrolled to.
-- That everything can be reached, and the focus is uncovered, in samples of those font sizes, windows and prompts. They're listed in test/large_text.mjs.
+- That everything can be reached, and the focus is uncovered, at font sizes from 16 to 24, in the windows and at the prompts that test/large_text.mjs lists.
 - That you're told of a save that can't be read, and that the notice is in sight and covers no control in seven sizes of window. Its markup for screen readers is tested, but it hasn't been tried with one.
 - That the notice of a failed save is in sight and covers no control, at five kinds of prompt in five windows.
 - That with forced colors on, on black and on white, six screens lose no word, shape or difference that color gave them. Chromium emulates that, and it hasn't been tried in Windows' own high contrast.
