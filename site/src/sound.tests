@@ -1,7 +1,7 @@
 import test_tabs { wait }
 import ./players { click_when_shown, resume, wait_for }
 import ./rules/course { Move }
-import ./rules/trainers { after_first_lesson }
+import ./rules/trainers { after_first_lesson, neglected_after }
 
 test "she barks when she sits, and a move that does nothing is silent" {
   var course = Course(0), heard = List<Text>()
@@ -49,5 +49,19 @@ test "a page that opens during a search is silent until it's first used"
   wait(1s)
   tab.click("Send her in")
   wait_for(tab, "Give a treat")
+  expect Speaker.play.calls.size == 1
+}
+
+test "the fanfare plays once as she's graded, and not again after a reload"
+    with test_tabs, Speaker = SilentSpeaker {} {
+  set_time_limit(120s)
+  tab = resume(neglected_after(0, 7))
+  tab.click("See what she learned")
+  wait(3s)
+  expect Speaker.play.calls.map(call => call.args.sound.name).join(" ") == "fanfare"
+
+  tab.reload()
+  tab.click("How she thinks")
+  wait(3s)
   expect Speaker.play.calls.size == 1
 }

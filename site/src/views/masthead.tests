@@ -53,10 +53,31 @@ test "starting over asks first, and stops a search that's under way" {
   expect headline(tab).starts_with("Meet ") and saved_course(tab).search.visits.is_empty()
 }
 
-test "muting is remembered" {
+test "no new puppy has the name or the habit of the one before her" {
+  set_time_limit(240s)
   tab = resume(Course(0))
-  expect tab.attribute("Mute", "aria-pressed") == "false"
-  tab.click("Mute")
+  for _ in 0..20 {
+    parting = saved_course(tab).puppy
+    tab.click("New puppy")
+    tab.click("Start over")
+    puppy = saved_course(tab).puppy
+    expect puppy.name != parting.name and puppy.habit != parting.habit
+    expect headline(tab).starts_with("Meet {puppy.name}.")
+    wait(1s)
+  }
+}
+
+test "hurrying and muting are remembered, through a reload and a new puppy" {
+  set_time_limit(120s)
+  tab = resume(Course(0))
+  buttons = ["Hurry her up", "Mute"]
+  expect buttons.all(button => tab.attribute(button, "aria-pressed") == "false")
+  for button in buttons { tab.click(button) }
   tab.reload()
-  expect tab.attribute("Mute", "aria-pressed") == "true"
+  expect buttons.all(button => tab.attribute(button, "aria-pressed") == "true")
+
+  tab.click("New puppy")
+  tab.click("Start over")
+  expect saved_course(tab).puppy.name != "Mabel"
+  expect buttons.all(button => tab.attribute(button, "aria-pressed") == "true")
 }

@@ -131,3 +131,37 @@ test "with storage full on a phone, the notice is in sight, and a tap still give
   tab.tap("Give a treat")
   expect tab.is_visible("Wag 80, sat, got a treat")
 }
+
+// Crate 1 is sealed and saved, and then gets blue tape, which can't be saved.
+fn taped_in_full_storage() -> BrowserTab {
+  tab = resume(drilled(0, 0))
+  tab.click("Clear the row")
+  tab.type("Contents of crate 1", "Sealed, 1 spoon")
+  tab.set_storage_full(true)
+  tab.click("Blue tape on crate 1")
+  tab
+}
+
+test "dismissing the notice of full storage keeps the change that wasn't saved" {
+  set_time_limit(120s)
+  tab = taped_in_full_storage()
+  expect tab.is_visible(unsaved)
+  tab.click("Dismiss")
+  expect not tab.is_visible(unsaved)
+  expect tab.attribute("Blue tape on crate 1", "aria-pressed") == "true"
+}
+
+test "once there's room, the next move saves what couldn't be saved, and the notice goes" {
+  set_time_limit(120s)
+  tab = taped_in_full_storage()
+  expect tab.is_visible(unsaved)
+  tab.set_storage_full(false)
+  tab.click("Puddle on crate 1")
+  expect not tab.is_visible(unsaved)
+
+  tab.reload()
+  expect tab.value("Contents of crate 1") == "sealed"
+  for prop in ["Blue tape", "Puddle"] {
+    expect tab.attribute("{prop} on crate 1", "aria-pressed") == "true"
+  }
+}

@@ -49,20 +49,49 @@ test "the inspector's crates are drawn in place of the trainer's, with their lid
   expect color_at(tab, crate_x(0), 244.0) != "#a9722f"
 }
 
+fn click_crate(tab: BrowserTab, place: Int) {
+  scale = tab.bounding_box(css("canvas")).width / floor_plan.width
+  tab.point_at(css("canvas"), crate_x(place) * scale, 290.0 * scale)
+  tab.pointer_down()
+  tab.pointer_up()
+}
+
 test "a click on a crate makes it moldier while the mold lasts, and then fresh again" {
   tab = resume(Course(4))
   wait(1s)
-  scale = tab.bounding_box(css("canvas")).width / floor_plan.width
   var seen = List<Text>()
   for place in [1, 1, 2, 1] {
-    tab.point_at(css("canvas"), crate_x(place) * scale, 290.0 * scale)
-    tab.pointer_down()
-    tab.pointer_up()
+    click_crate(tab, place)
     seen.push(tab.value("Contents of crate {place + 1}"))
   }
 
   expect seen == ["speck", "rotten", "fresh", "fresh"]
   expect tab.is_visible("There isn't enough mold left. Take some out of another crate.")
+}
+
+test "a click on a sealed crate makes it fresh" {
+  set_time_limit(120s)
+  tab = resume(Course(0))
+  tab.click("Clear the row")
+  tab.type("Contents of crate 1", "Sealed, 1 spoon")
+  wait(1s)
+  expect tab.value("Contents of crate 1") == "sealed"
+  click_crate(tab, 0)
+  expect tab.value("Contents of crate 1") == "fresh"
+}
+
+// In the morning, the first of these clicks would be refused, and the second would repack a crate.
+test "while she sits, a click on a crate changes nothing, and brings no toast" {
+  set_time_limit(120s)
+  tab = resume(Course(0))
+  tab.click("Send her in")
+  wait_for(tab, "Mabel sits at crate 2, and it's moldy!")
+  (course, screen) = (saved_course(tab), tab.screen())
+  for place in [0, 1] {
+    click_crate(tab, place)
+    wait(1s)
+    expect saved_course(tab) == course and tab.screen() == screen
+  }
 }
 
 // The places of the crates that have this color, at a point that's measured from their middles.
