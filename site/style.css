@@ -35,21 +35,6 @@ h1 { margin: 0; font-size: 1.5rem; font-weight: 700; color: #24504f }
 
 canvas { display: block; width: 100% }
 
-.pins-picture canvas { position: sticky; top: 0; z-index: 1 }
-.pins-prompt .prompt { position: sticky; bottom: 0; z-index: 2; box-shadow: 0 -1px var(--edge) }
-
-/* These keep whatever is scrolled to clear of all that stays put. */
-canvas { scroll-margin-bottom: var(--pinned-prompt) }
-.prompt, .prompt button { scroll-margin-top: var(--floating) }
-
-/* Where there's room, a control also brings the forecast under it into sight. */
-select, .props button {
-  --above: max(var(--pinned-picture), var(--floating));
-  --spare: 100svh - var(--above) - var(--pinned-prompt) - 5rem;
-  scroll-margin-top: calc(var(--above) + 8px);
-  scroll-margin-bottom: calc(var(--pinned-prompt) + clamp(8px, var(--spare), 7rem));
-}
-
 .emblem { width: 22px; height: 22px; flex: none }
 
 /* These seven columns line up with those of the picture. */

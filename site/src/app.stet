@@ -2,9 +2,9 @@ import widgets/dialog
 import widgets/toasts
 import widgets/tooltips
 import ./game
-import ./pinning
 import ./rules/diary { shift_tally }
 import ./rules/evidence { notebook_of }
+import ./sight/frame { Frame }
 import ./sound { BrowserSpeaker, Speaker }
 import ./views/logbook { Logbook }
 import ./views/masthead { Masthead }
@@ -16,6 +16,7 @@ import ./views/revelation { Revelation }
 import ./views/save_notice { SaveNotice }
 import ./views/stage { Stage }
 import ./views/unsaved_notice { UnsavedNotice }
+import ./words/narration
 
 with Speaker = BrowserSpeaker {}
 
@@ -24,16 +25,9 @@ claim before game.adopt_puppy(_) { dialog.confirm returned true }
 
 view Page() {
   live notebook = notebook_of(game.current)
+  live line = narration.line(game.current)
 
-  <main
-    class="light"
-    class.pins-picture={pinning.current.picture > 0}
-    class.pins-prompt={pinning.current.prompt > 0}
-    style.--pinned-picture="{pinning.current.picture}px"
-    style.--pinned-prompt="{pinning.current.prompt}px"
-    style.--floating="{pinning.current.floating}px"
-    on.mount={pinning.follow_sizes()}
-  >
+  <Frame class="light" line={@line}>
     <Masthead course={game.current}/>
     <UnsavedNotice/>
     <section class="warehouse" aria-label="The warehouse">
@@ -47,7 +41,7 @@ view Page() {
           else => <Results search={game.current.search}/>
         }
       </div>
-      <Prompt course={game.current}/>
+      <Prompt course={game.current} line={@line}/>
     </section>
     <div class="notes">
       if game.current.phase == :graduated {
@@ -59,5 +53,5 @@ view Page() {
     </div>
     <toasts.ToastList/>
     <tooltips.Tooltips/>
-  </main>
+  </Frame>
 }

@@ -2,33 +2,15 @@
 import icons { Icon }
 import ../focus
 import ../game
-import ../pinning
 import ../rules/course { Course, Move }
 import ../rules/cues { shortcuts }
 import ../rules/diary { Occasion }
 import ../rules/puppy { lesson_count }
 import ../rules/shift { pallet_count }
-import ../words/narration
+import ../words/narration { Line }
 import ./emblem { Emblem }
 
-pub view Prompt(course: Course) {
-  live line = narration.line(course)
-
-  task come_into_sight {
-    restart on @line
-
-    // A reload scrolls the page back to where it was, so this waits until that's over.
-    _ = await Window.next_frame()
-
-    // As she sets off it's the picture that's scrolled to, and for a lost save it's the notice.
-    is_setting_off = course.phase is :searching(_) and course.search.visits.is_empty()
-    if is_setting_off or game.has_lost_save { return }
-    await pinning.show("#prompt")
-
-    // If the window can't show both, the control with the focus comes first.
-    pinning.show_focus()
-  }
-
+pub view Prompt(course: Course, line: Line) {
   // The next button takes the focus, so a key that's held down would press that one too.
   <div
     id="prompt"
@@ -37,9 +19,9 @@ pub view Prompt(course: Course) {
   >
     <div role="status">
       <Heading key={(course.puppy.seed, course.day)} takes_focus={course.phase == :planning}>
-        {@line.title}
+        {line.title}
       </Heading>
-      <p>{@line.detail}</p>
+      <p>{line.detail}</p>
     </div>
     <div class="choices"><Choices course={course}/></div>
   </div>

@@ -292,15 +292,3 @@ test "however a morning comes, it's read out, and keys only scroll until Tab goe
   tab.press("enter")
   expect saved_course(tab).phase == :searching(:lesson)
 }
-
-test "on a small phone, the inspector's knock and all five guesses are in sight" {
-  set_time_limit(120s)
-  tab = resume(after_first_lesson(0), window: (360, 640))
-  tab.click("Call it a day")
-  if each(false, true) { tab.reload() }
-  expect headline(tab) == "Knock, knock. Surprise inspection!"
-  expect is_in_plain_sight(tab, css(".prompt h2"), (360, 640))
-  for cue in shortcuts {
-    expect is_in_plain_sight(tab, role(:button, cue.label), (360, 640))
-  }
-}

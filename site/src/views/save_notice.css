@@ -6,5 +6,4 @@ p {
   width: fit-content;
   margin: 0 auto;
   font-weight: 600;
-  scroll-margin-block: 120px var(--pinned-prompt);
 }

@@ -1,7 +1,6 @@
 // The canvas, and the loop that keeps it moving.
 import browser
 import ../game
-import ../pinning
 import ../scene/camera { Camera }
 import ../scene/floor_plan
 import ../scene/pen { Pen }
@@ -55,15 +54,6 @@ fn repack_crate(event: PointerEvent) {
 
 // The cards under the canvas say what it shows, and can do all that a click on it does.
 pub view Stage() {
-  // In a small window, the trainer may have scrolled past the picture to pack the crates. Or a
-  // taller prompt may have unpinned it.
-  task show_her_search {
-    run while game.current.phase is :searching(_)
-    restart on pinning.current.picture
-
-    await pinning.show("#picture")
-  }
-
   <canvas
     id="picture"
     width="1260"

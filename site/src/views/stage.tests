@@ -114,65 +114,6 @@ test "the other props and the rotten fruit are drawn where they were packed" {
   expect crates_showing(tab, "#ffd83d", 14.0, 222.0) == [0, 1, 2, 3, 5]
 }
 
-// Whether the picture is in the window, from her thought bubble to her paws, with all of the prompt
-// below it.
-fn can_watch(tab: BrowserTab, window_height: Int) -> Bool {
-  (canvas, prompt) = (tab.bounding_box(css("canvas")), tab.bounding_box(css(".prompt")))
-  scale = canvas.height / floor_plan.height
-  canvas.y + 36.0 * scale >= 0.0
-    and canvas.y + floor_plan.dog_y * scale <= prompt.y
-    and prompt.y + prompt.height <= F64(window_height + 1)
-}
-
-test "on a tablet, she's in sight when she sits" {
-  set_time_limit(120s)
-  tab = resume(Course(0), window: (1024, 650))
-  tab.click("Send her in")
-  wait_for(tab, "Give a treat")
-  expect can_watch(tab, 650)
-}
-
-// Phones and tablets, each way up, and a laptop.
-const windows: List<(Int, Int)> = [
-  (320, 500), (375, 553), (390, 750), (844, 390), (600, 900), (1024, 650), (1366, 560),
-]
-
-test "in any window, the page opens at the top, and she can be watched from when she's sent in" {
-  set_time_limit(240s)
-  window = windows[each(0..windows.size)]
-  tab = resume(Course(0), window: window)
-  wait(1s)
-  expect tab.bounding_box(css("h1")).y >= 0.0
-
-  // The trainer scrolls down to pack the later crates.
-  tab.scroll_by(css("h1"), 0.0, 300.0)
-  wait(1s)
-  tab.click("Send her in")
-  wait(1s)
-  expect can_watch(tab, window.1)
-  wait_for(tab, "Give a treat")
-  expect can_watch(tab, window.1)
-}
-
-test "in any window, neither the picture nor the prompt covers the control that has the focus" {
-  set_time_limit(240s)
-  tab = resume(Course(0), window: windows[each(0..windows.size)])
-  wait(1s)
-
-  // These go from one line of cards to another, whether a line has two cards or three.
-  steps: List<(Text, Text)> = [
-    ("New puppy", "tab"),
-    ("Red sticker on crate 3", "tab"),
-    ("Red sticker on crate 4", "tab"),
-    ("Contents of crate 3", "shift+tab"),
-  ]
-  for (from, key) in steps {
-    tab.press_in(from, key)
-    control = tab.bounding_box(css(".crate-controls :focus"))
-    expect not tab.bounding_boxes(css("canvas, .prompt")).any(box => box.overlaps(control))
-  }
-}
-
 // Here the picture is drawn at 0.6 of its size, so it has to pan.
 fn cleared_on_phone() -> BrowserTab {
   tab = resume(Course(0), window: (390, 750))
