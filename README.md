@@ -125,6 +125,6 @@ The rest of the artwork was checked by eye. Which sound goes with which move is 
 
 ## The code
 
-In site/src, rules/ is the game, with no vars or views. There, notebook.stet has the rules for ranges, evidence.stet applies them to a game, forecast.stet looks ahead along a row, readiness.stet finds the grades that they allow, and lure.stet a crate that she's sure to sit for. words/ has what the page says, scene/ has the drawing and her movement, and views/ has the markup. game.stet joins them and saves, focus.stet knows whether the keyboard put the focus where it is, and sight/ pins the picture and the prompt, and does the scrolling. The scripts in test/ drive the built page in Chromium, with settings that a page test can't choose.
+In site/src, rules/ is the game, with no vars or views. There, notebook.stet has the rules for ranges, evidence.stet applies them to a game, forecast.stet looks ahead along a row, readiness.stet finds the grades that they allow, and lure.stet a crate that she's sure to sit for. words/ has what the page says, scene/ has the drawing and her movement, and views/ has the markup. game.stet joins them, saving/ saves, focus.stet knows whether the keyboard put the focus where it is, and sight/ pins the picture and the prompt, and does the scrolling. The scripts in test/ drive the built page in Chromium, with settings that a page test can't choose.
 
 It uses Stet's look, icons, dialog, toasts, notices, tooltips and data table. It leaves out extra/sortable, since the six places are fixed and are repacked where they stand. It leaves out widgets/shortcuts, since after a sit or a row the main button takes the focus, and Enter presses it. The notice that comes with a new puppy isn't a toast, since it has to go at the first move, and mustn't cover a control.

@@ -47,7 +47,7 @@ canvas { display: block; width: 100% }
 .figures div { display: flex; justify-content: space-between; gap: 6px }
 .figures dd { margin: 0; font-weight: 700 }
 
-main:has(#unsaved-notice p) #save-notice { top: 2.5rem }
+main:has(#unwritable-notice p) #unreadable-notice { top: 2.5rem }
 .toasts { --toasts-inset: 4.5rem 1rem auto auto }
 
 .result { display: grid; gap: 4px; place-content: center; justify-items: center; text-align: center; font-size: .85rem }

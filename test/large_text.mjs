@@ -72,8 +72,8 @@ await withTab(async tab => {
   }
 
   await tab.open("a save that can't be read");
-  assert.equal(await tab.run(() => whatHides(document.querySelector("#save-notice"))), null);
-  await checkReach(tab, "with a lost save");
+  assert.equal(await tab.run(() => whatHides(document.querySelector("#unreadable-notice"))), null);
+  await checkReach(tab, "with a save that can't be read");
 
   // All five props are out, so each of these is refused with a toast.
   await tab.open(saveAt("Meet Mabel"));

@@ -4,6 +4,10 @@ import widgets/tooltips
 import ./game
 import ./rules/diary { shift_tally }
 import ./rules/evidence { notebook_of }
+import ./saving/slot
+import ./saving/tabs
+import ./saving/unreadable_notice { UnreadableNotice }
+import ./saving/unwritable_notice { UnwritableNotice }
 import ./sight/frame { Frame }
 import ./sound { BrowserSpeaker, Speaker }
 import ./views/logbook { Logbook }
@@ -13,15 +17,13 @@ import ./views/prompt { Prompt }
 import ./views/reading { Reading }
 import ./views/results { Results, ShiftScore }
 import ./views/revelation { Revelation }
-import ./views/save_notice { SaveNotice }
 import ./views/stage { Stage }
-import ./views/unsaved_notice { UnsavedNotice }
 import ./words/narration
 
 with Speaker = BrowserSpeaker {}
 
 // A new puppy erases the old one's logbook, so the trainer has to agree to it.
-claim before game.adopt_puppy(_) { dialog.confirm returned true }
+claim before tabs.replace_puppy(_, _) { dialog.confirm returned true }
 
 view Page() {
   live notebook = notebook_of(game.current)
@@ -29,9 +31,9 @@ view Page() {
 
   <Frame class="light" line={@line}>
     <Masthead course={game.current}/>
-    <UnsavedNotice/>
+    <UnwritableNotice/>
     <section class="warehouse" aria-label="The warehouse">
-      if game.has_lost_save { <SaveNotice/> }
+      if slot.has_unreadable_save { <UnreadableNotice/> }
       // The picture sticks only as far as the end of this, so it never rides over the prompt.
       <div>
         <Stage/>

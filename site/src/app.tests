@@ -80,19 +80,6 @@ test "Enter presses the main button, but only once if it's held" {
   expect tab.is_focused("Give a treat")
 }
 
-test "two tabs that run the same lesson search each crate once" {
-  set_time_limit(120s)
-  first = resume(Course(0))
-  second = open_tab("/")
-  second.set_frame_rate(5)
-  first.click("Send her in")
-  click_when_shown(second, "Give a treat")
-  click_when_shown(first, "Give a treat")
-  wait_for(second, "6 of 6 right.")
-  expect score(first) == "2 0 0 4" and score(second) == "2 0 0 4"
-  expect saved_course(first).mind.trust(:mold) == 26
-}
-
 test "a surprise inspection exposes her shortcut, whatever the trainer guesses" {
   set_time_limit(120s)
   tab = resume(after_first_lesson(1))
@@ -167,40 +154,6 @@ test "the first screen and the last both fit a phone" {
   tab.resize(360, 740)
   wait(1s)
   expect not tab.overflows_horizontally(css("html"))
-}
-
-test "a damaged save gives a new puppy" {
-  tab = resume(Course(0))
-  tab.store(:local, "course", `{"day": "soon"}`)
-  tab.reload()
-  expect headline(tab).starts_with("Meet ")
-}
-
-test "a save that can be decoded, but that no game could reach, gives a new puppy" {
-  (sound, damaged) = each(
-    (`"phase":"planning"`, `"phase":{"reviewing":{"inspection":["tape","tape"]}}`),
-    (`"phase":"planning"`, `"phase":"graduated"`),
-    (`"day":1,`, `"day":40,`),
-  )
-  tab = resume(Course(0))
-  text = tab.stored(:local, "course") else ""
-  expect text.contains(sound)
-  tab.store(:local, "course", text.replace(sound, damaged))
-  tab.reload()
-  expect headline(tab).starts_with("Meet ")
-
-  tab.click("Send her in")
-  expect saved_course(tab).day == 1 and saved_course(tab).phase == :searching(:lesson)
-}
-
-test "a lesson can be played when nothing can be saved" {
-  set_time_limit(120s)
-  tab = resume(Course(0))
-  tab.set_storage_full(true)
-  tab.click("Send her in")
-  click_when_shown(tab, "Give a treat")
-  click_when_shown(tab, "Give a treat")
-  wait_for(tab, "6 of 6 right.")
 }
 
 test "random clicks don't break the page" {

@@ -4,7 +4,7 @@
 /* These keep whatever is scrolled to clear of all that stays put. */
 main :global(canvas) { scroll-margin-bottom: var(--pinned-prompt) }
 main :global(.prompt), main :global(.prompt button) { scroll-margin-top: var(--floating) }
-main :global(#save-notice) { scroll-margin-block: 120px var(--pinned-prompt) }
+main :global(#unreadable-notice) { scroll-margin-block: 120px var(--pinned-prompt) }
 
 /* Where there's room, a control also brings the forecast under it into sight. */
 main :global(select), main :global(.props button) {

@@ -2,6 +2,7 @@
 // page's scrolling.
 import browser
 import ../game
+import ../saving/slot
 import ../words/narration { Line }
 import ./room { Pins, Sizes, pins_for }
 
@@ -9,15 +10,15 @@ import ./room { Pins, Sizes, pins_for }
 var pins = Pins { prompt: :pinned(0) }
 
 // These can lie over a control.
-const covers = "#picture, #prompt, #unsaved-notice, .toasts"
+const covers = "#picture, #prompt, #unwritable-notice, .toasts"
 
 // `line` is what the prompt says.
 pub view Frame(line: Line, children: view(), ...main) {
-  task show_notice {
-    run while game.has_lost_save
+  task show_unreadable_notice {
+    run while slot.has_unreadable_save
 
     await scroll_is_restored()
-    await show("#save-notice")
+    await show("#unreadable-notice")
   }
 
   // In a small window, the trainer may have scrolled past the picture to pack the crates. Or a
@@ -54,12 +55,18 @@ pub view Frame(line: Line, children: view(), ...main) {
 }
 
 // Each of these has a task above that scrolls to it.
-type Subject = notice | picture | prompt
+type Subject = unreadable_notice | picture | prompt
 
 // What gets scrolled to when a new prompt comes together with one of the others.
 fn foremost() -> Subject {
   is_setting_off = game.current.phase is :searching(_) and game.current.search.visits.is_empty()
-  if game.has_lost_save { :notice } else if is_setting_off { :picture } else { :prompt }
+  if slot.has_unreadable_save {
+    :unreadable_notice
+  } else if is_setting_off {
+    :picture
+  } else {
+    :prompt
+  }
 }
 
 // A reload scrolls the page back to where it was, so this waits until that's over.
@@ -93,7 +100,7 @@ fn measure() {
     height,
     picture: pixels(box_of("#picture").height),
     prompt: pixels(box_of("#prompt").height),
-    floating: pixels(max(toasts_bottom, box_of("#unsaved-notice").height)),
+    floating: pixels(max(toasts_bottom, box_of("#unwritable-notice").height)),
   })
 
   // A control that the player has scrolled away from is left where it is.

@@ -1,7 +1,7 @@
 // The title, the calendar and the settings.
 import icons { Icon }
 import widgets/dialog
-import ../game
+import ../adoption
 import ../rules/course { Course }
 import ../rules/puppy { lesson_count }
 import ../settings
@@ -39,7 +39,7 @@ pub view Masthead(course: Course) {
         class="ghost icon"
         aria-label="New puppy"
         data-tip="New puppy"
-        on.click={game.start_over()}
+        on.click={adoption.start_over()}
       >
         <Icon name={icons.rotate_ccw}/>
       </button>

@@ -1,5 +1,6 @@
 // Says what's happening, and offers what can be done about it.
 import icons { Icon }
+import ../adoption
 import ../focus
 import ../game
 import ../rules/course { Course, Move }
@@ -7,6 +8,7 @@ import ../rules/cues { shortcuts }
 import ../rules/diary { Occasion }
 import ../rules/puppy { lesson_count }
 import ../rules/shift { pallet_count }
+import ../saving/slot
 import ../words/narration { Line }
 import ./emblem { Emblem }
 
@@ -34,7 +36,7 @@ view Heading(takes_focus: Bool, children: view()) {
   <h2
     tabindex="-1"
     autofocus={takes_focus}
-    aria-describedby={if game.has_lost_save { "save-notice" } else { none }}
+    aria-describedby={if slot.has_unreadable_save { "unreadable-notice" } else { none }}
   >
     children()
   </h2>
@@ -63,7 +65,7 @@ view Choices(course: Course) {
     :reviewing(occasion) => <Choice move={:go_on} is_main={true}>
       {next_step(occasion, course.day)}
     </Choice>
-    :graduated => <button class="primary" autofocus on.click={game.start_over()}>
+    :graduated => <button class="primary" autofocus on.click={adoption.start_over()}>
       "Train another puppy"
     </button>
   }

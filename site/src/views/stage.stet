@@ -1,5 +1,7 @@
 // The canvas, and the loop that keeps it moving.
 import browser
+import ../animation
+import ../attention
 import ../game
 import ../scene/camera { Camera }
 import ../scene/floor_plan
@@ -17,8 +19,9 @@ fn animate(canvas: HTMLCanvasElement) {
     // A hidden tab gets no frames, so a long gap counts as a short one.
     seconds = min(now - last_frame, 250.0) / 1000.0
     last_frame = now
-    game.pass_time(seconds)
-    @lens.follow(game.center_of_attention(), F64(canvas.client_width), seconds)
+    animation.pass_time(seconds)
+    center = attention.center(game.current, animation.motion)
+    @lens.follow(center, F64(canvas.client_width), seconds)
 
     is_calm = Window.matches_media("(prefers-reduced-motion: reduce)")
     paint(canvas, pen, if is_calm { 0.0 } else { now / 1000.0 })
@@ -33,7 +36,7 @@ fn paint(canvas: HTMLCanvasElement, pen: Pen, clock: F64) {
     -@lens.left * scale,
     0,
     size: scale,
-    () => picture.draw(pen, game.current, game.motion, clock),
+    () => picture.draw(pen, game.current, animation.motion, clock),
   )
 }
 

@@ -1,9 +1,10 @@
-// The notice that a save has failed. Left to itself, Stet lays it over the prompt's buttons.
+// Tells a player that a save couldn't be written. Left to itself, Stet would lay this notice over
+// the prompt's buttons.
 import icons { Icon }
 import notices { Notices }
 
-pub view UnsavedNotice() {
-  <div id="unsaved-notice">
+pub view UnwritableNotice() {
+  <div id="unwritable-notice">
     <Notices status>
       view show(notice) {
         <p>

@@ -1,5 +1,5 @@
 /* It hangs on the picture's wall, and then at the top of the window. It moves no control. */
-#unsaved-notice { position: sticky; top: 0; z-index: 3; grid-area: 2 / 1 / 4; align-self: start }
+#unwritable-notice { position: sticky; top: 0; z-index: 3; grid-area: 2 / 1 / 4; align-self: start }
 
 p {
   display: flex;
@@ -19,6 +19,6 @@ p :global(button) { display: grid; flex: none; place-items: center; min-width: 3
 
 /* Here the first of the seven columns has no controls to pass under it. */
 @media (min-width: 1041px) {
-  #unsaved-notice { width: calc(100% / 7) }
+  #unwritable-notice { width: calc(100% / 7) }
   p { padding-block: 4px }
 }
