@@ -1,7 +1,9 @@
 import test_tabs { css, open_tab, wait }
-import ./players { click_when_shown, headline, resume, saved_course, score, trusts, wait_for }
+import ./helpers/players {
+  click_when_shown, headline, resume, saved_course, score, trusts, wait_for,
+}
+import ./helpers/trainers { after_first_lesson, after_row, drilled }
 import ./rules/course { Course }
-import ./rules/trainers { after_first_lesson, drilled, finish_row }
 
 with test_tabs
 
@@ -118,10 +120,7 @@ test "the guard owns up on the morning after" {
 // After nine days of the same row, Hazel sits for mold, or for any prop but a lone sandwich.
 test "her shift adds up three pallets, and then there's another puppy to train" {
   set_time_limit(240s)
-  var course = drilled(2, 8)
-  course.play(:send_in)
-  finish_row(edit course)
-  tab = resume(course)
+  tab = resume(after_row(drilled(2, 8), [:send_in]))
   tab.click("Start her first shift")
   wait_for(tab, "Pallet 1: 3 of 6 right.")
   tab.click("Next pallet")

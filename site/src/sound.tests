@@ -1,7 +1,7 @@
 import test_tabs { wait }
-import ./players { click_when_shown, resume, wait_for }
+import ./helpers/players { click_when_shown, resume, wait_for }
+import ./helpers/trainers { after, after_first_lesson, neglected_after }
 import ./rules/course { Move }
-import ./rules/trainers { after_first_lesson, neglected_after }
 
 test "she barks when she sits, and a move that does nothing is silent" {
   var course = Course(0), heard = List<Text>()
@@ -39,9 +39,7 @@ test "her bark and her treat are heard, unless they're muted"
 test "a page that opens during a search is silent until it's first used"
     with test_tabs, Speaker = SilentSpeaker {} {
   set_time_limit(120s)
-  var course = after_first_lesson(0)
-  for move in [Move.go_on, Move.guess(:tape)] { course.play(move) }
-  tab = resume(course)
+  tab = resume(after(after_first_lesson(0), [:go_on, :guess(:tape)]))
   wait_for(tab, "Caught! She has been following blue tape.")
   expect Speaker.play.calls.size == 0
 

@@ -1,34 +1,24 @@
 import json
+import ../helpers/old_saves { first_release_save }
+import ../helpers/trainers { after, after_first_lesson, after_row, coached, drilled, finish_day }
 import ./diary
 import ./layout { Shortage }
 import ./tally { Tally }
-import ./trainers { after_first_lesson, coached, drilled, finish_day, finish_row }
 
 // Puppy 0 follows blue tape. Her first row has rotten, taped crates in the second and fifth places.
-fn begging_puppy() -> Course {
-  var course = Course(0)
-  for move in [Move.send_in, Move.sniff, Move.sniff] { course.play(move) }
-  course
-}
+fn begging_puppy() -> Course { after(Course(0), [:send_in, :sniff, :sniff]) }
 
 test "she waits for her answer, and a second answer teaches her nothing more" {
-  var course = begging_puppy()
-  course.play(:sniff)
+  var course = after(begging_puppy(), [:sniff])
   expect course.is_begging() and course.search.visits.size == 2
 
-  course.play(:answer(:treat))
-  course.play(:answer(:treat))
-  course.play(:answer(:nothing))
+  course = after(course, [:answer(:treat), :answer(:treat), :answer(:nothing)])
   expect (course.mind.trust(:mold), course.mind.trust(:tape)) == (18, 68)
 }
 
 test "the row can't be changed or left once she's searching it" {
-  var course = begging_puppy()
-  for move in [Move.pack(0, :fresh), Move.toggle(1, :tape), Move.clear, Move.send_in, Move.go_on] {
-    course.play(move)
-  }
-
-  expect course == begging_puppy()
+  moves: List<Move> = [:pack(0, :fresh), :toggle(1, :tape), :clear, :send_in, :go_on]
+  expect after(begging_puppy(), moves) == begging_puppy()
 }
 
 test "a move that needs more supplies than there are is refused" {
@@ -38,13 +28,11 @@ test "a move that needs more supplies than there are is refused" {
 }
 
 test "the first inspection exposes her habit, and teaches her nothing" (seed: u32) {
-  var course = after_first_lesson(seed)
-  course.play(:go_on)
+  var course = after(after_first_lesson(seed), [:go_on])
   expect course.phase == :knock
 
   mind_before = course.mind
-  course.play(:guess(:puddle))
-  finish_row(edit course)
+  course = after_row(course, [:guess(:puddle)])
   expect course.phase == :reviewing(:inspection(course.puppy.habit, :puddle))
   expect course.search.tally().misses == 2 and course.search.tally().false_alarms > 0
   expect course.mind == mind_before
@@ -101,9 +89,7 @@ test "she's graded only at the end, and on all three pallets" {
 }
 
 test "a find that gets no treat is still a find, and she doubts the mold with the rest" {
-  var course = begging_puppy()
-  course.play(:answer(:treat))
-  for _ in 0..3 { course.play(:sniff) }
+  var course = after(begging_puppy(), [:answer(:treat), :sniff, :sniff, :sniff])
   expect (course.mind.trust(:mold), course.mind.trust(:tape)) == (18, 68)
 
   course.play(:answer(:nothing))
@@ -125,9 +111,6 @@ test "a save whose logbook has been tampered with can't be read" {
   expect text.contains(sound) and json.try_decode<Course>(text) is not none
   expect json.try_decode<Course>(text.replace(sound, damaged)) is none
 }
-
-// The first release wrote this, two crates into Hazel's second pallet.
-const first_release_save: [u8] = embed "first_release_save.json"
 
 test "a game that the first release saved can still be finished" {
   var course = json.decode<Course>(first_release_save.utf8_lossy())

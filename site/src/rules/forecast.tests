@@ -1,9 +1,9 @@
-import random
+import ../helpers/mabel { mabel_edited, mabel_on_day_two }
+import ../helpers/trainers { after_first_lesson, after_row, random_game }
 import ./course { Course }
 import ./crates { Crate, row_size }
 import ./evidence { notebook_of }
 import ./mind { Mind }
-import ./trainers { after_first_lesson, after_row, mabel_edited, mabel_on_day_two, random_move }
 
 fn forecasts(notebook: Notebook, row: Row) -> List<Text> {
   wags = List.filled_by(row_size, place => wag_at(notebook, row, Place(place)))
@@ -51,12 +51,10 @@ test "however she has been trained, the forecast comes true if it's answered as 
   seed: u32,
 ) {
   set_time_limit(120s)
-  var course = Course(seed), rng = random.new(seed)
-  while course.phase != :graduated {
-    course.play(random_move(edit rng)) catch _ { continue }
+  for course in random_game(seed) {
     if course.phase != :planning { continue }
     notebook = notebook_of(course)
-    for place, visit in after_row(copy course, [:send_in]).search.visits {
+    for place, visit in after_row(course, [:send_in]).search.visits {
       wag = wag_at(notebook, course.layout.row, Place(place))
       expect wag.has(visit.wag)
       expect outlook(wag) != if visit.sat { :will_walk_on } else { :will_sit }

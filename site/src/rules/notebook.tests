@@ -1,14 +1,6 @@
 import random
+import ../helpers/notebooks { between, ranges }
 import ./cues { Smell }
-
-// The ranges of mold, blue tape, sandwich, puddle, red sticker and last place.
-pub fn ranges(notebook: Notebook) -> Text {
-  Cue.all.map(cue => notebook.range(cue).text()).join(" ")
-}
-
-pub fn between(bottoms: [Trust; 6], tops: [Trust; 6]) -> Notebook {
-  Notebook { bottoms: Mind { levels: bottoms }, tops: Mind { levels: tops } }
-}
 
 const sample = between([26, 15, 18, 10, 50, 10], [26, 95, 68, 10, 70, 30])
 

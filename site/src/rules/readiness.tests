@@ -1,13 +1,13 @@
 import random
+import ../helpers/mabel { mabel_inspected, mabel_laid_out, mabel_let_down }
+import ../helpers/notebooks { between, ranges_in }
+import ../helpers/trainers { after, after_row, random_game }
 import ./course { Course }
 import ./cues { Cue }
 import ./evidence { notebook_of }
-import ./notebook { between, ranges }
-import ./trainers { after, after_row, mabel_inspected, mabel_laid_out, mabel_let_down, random_move }
 
-fn noted(course: Course) -> Text {
-  notebook = notebook_of(course)
-  "{ranges(notebook)}: {readiness_of(notebook).text()}"
+fn ranges_and_grade(course: Course) -> Text {
+  "{ranges_in(course)}: {readiness_of(notebook_of(course)).text()}"
 }
 
 fn after_lesson(day: Int) -> Course { after_row(mabel_laid_out(day), [:send_in]) }
@@ -28,43 +28,43 @@ test "on her first morning, no grade is ruled out" {
 }
 
 test "her first inspection settles her grade, with or without the clipboard" {
-  expect noted(mabel_inspected(:tape)) == "26 76 18 10 18 10: Office dog"
-  expect noted(mabel_inspected(:puddle)) == "26 76 18–68 10 18–68 10: Office dog"
+  expect ranges_and_grade(mabel_inspected(:tape)) == "26 76 18 10 18 10: Office dog"
+  expect ranges_and_grade(mabel_inspected(:puddle)) == "26 76 18–68 10 18–68 10: Office dog"
 }
 
 test "after her second inspection, she'd be on probation" {
   inspected = after_row(after_lesson(4), [:go_on, :guess(:sandwich)])
-  expect noted(inspected) == "74 36 58 10 18 10: On probation"
+  expect ranges_and_grade(inspected) == "74 36 58 10 18 10: On probation"
 }
 
 test "one answer on day 5 would get her hired" {
   waiting =
     after(mabel_laid_out(5), [:send_in, :sniff, :answer(:treat), :sniff, :answer(:treat), :sniff])
-  expect noted(waiting) == "90 36 58 10 18 10: On probation"
-  expect noted(after(waiting, [:answer(:nothing)])) == "90 24 46 10 18 10: Hired"
-  expect noted(after_lesson(5)) == "90 12 34 10 18 10: Hired"
+  expect ranges_and_grade(waiting) == "90 36 58 10 18 10: On probation"
+  expect ranges_and_grade(after(waiting, [:answer(:nothing)])) == "90 24 46 10 18 10: Hired"
+  expect ranges_and_grade(after_lesson(5)) == "90 12 34 10 18 10: Hired"
 }
 
 test "the guard counts only once he has been, and what he did stays a secret until it's measured" {
-  expect noted(after_lesson(6)) == "90 12 34 10 18 10: Hired"
-  expect noted(mabel_laid_out(7))
+  expect ranges_and_grade(after_lesson(6)) == "90 12 34 10 18 10: Hired"
+  expect ranges_and_grade(mabel_laid_out(7))
     == "90 12–68 34–90 10–66 18–74 10: anywhere from Office dog to Hired"
   inspected = after_row(after_lesson(7), [:go_on, :guess(:sticker)])
-  expect noted(inspected) == "90 12 34 10 74 10: On probation"
+  expect ranges_and_grade(inspected) == "90 12 34 10 74 10: On probation"
 }
 
 test "a row that will make her top dog counts only as it's answered" {
   var course = mabel_laid_out(8)
-  expect noted(course) == "90 12 34 10 74 10: On probation"
+  expect ranges_and_grade(course) == "90 12 34 10 74 10: On probation"
   course.play(:send_in)
   for _ in 0..6 { course = after(course, [:answer(:nothing), :sniff]) }
-  expect course.is_begging() and noted(course) == "90 12 10 10 50 10: On probation"
-  expect noted(after(course, [:answer(:nothing)])) == "90 12 10 10 38 10: Top dog"
+  expect course.is_begging() and ranges_and_grade(course) == "90 12 10 10 50 10: On probation"
+  expect ranges_and_grade(after(course, [:answer(:nothing)])) == "90 12 10 10 38 10: Top dog"
 }
 
 test "a find with no treat costs her a grade" {
   let_down = after(mabel_laid_out(9), [:send_in, :sniff, :answer(:nothing)])
-  expect noted(let_down) == "78 12 10 10 38 10: Hired"
+  expect ranges_and_grade(let_down) == "78 12 10 10 38 10: Hired"
 }
 
 // She misses the taped speck if tape is under 20, and from 50 it fools her three times.
@@ -102,10 +102,8 @@ test "it gives the grades that trying every mind in the ranges would" (seed: u32
 
 test "however she's trained, her real grade is among those given" (seed: u32) {
   set_time_limit(120s)
-  var course = Course(seed), rng = random.new(seed)
   var notebook = Notebook(), readiness = readiness_of(Notebook())
-  while course.is_in_training() {
-    course.play(random_move(edit rng)) catch _ { continue }
+  for course in random_game(seed) {
     if notebook_of(course) != notebook {
       notebook = notebook_of(course)
       readiness = readiness_of(notebook)
@@ -120,5 +118,5 @@ test "two dogs who have looked alike get the same line, though their grades woul
   (seed, grade) = each((u32(0), Grade.probation), (u32(1400), Grade.office_dog))
   course = mabel_let_down(seed: seed)
   expect grade_for(mistakes_of(course.mind)) == grade
-  expect noted(course) == "78 12–68 34–90 10–66 18–74 10: Office dog or On probation"
+  expect ranges_and_grade(course) == "78 12–68 34–90 10–66 18–74 10: Office dog or On probation"
 }

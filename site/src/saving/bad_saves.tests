@@ -1,11 +1,12 @@
 // What the page does when a save can't be read, or can't be written.
 import json
 import test_tabs { BrowserTab, css, open_blank_tab, open_tab, role, wait }
-import ../players {
-  click_when_shown, headline, is_in_plain_sight, open_with_save, resume, saved_course, wait_for,
+import ../helpers/players {
+  click_when_shown, headline, is_in_plain_sight, is_in_window, open_with_save, resume, saved_course,
+  wait_for,
 }
+import ../helpers/trainers { after, after_first_lesson, drilled }
 import ../rules/course { Course }
-import ../rules/trainers { after, after_first_lesson, drilled }
 import ../scene/floor_plan
 import ../words/narration
 
@@ -15,10 +16,7 @@ with test_tabs
 
 const unreadable = "Your saved game couldn't be read, so here is a new puppy."
 
-fn is_in_sight(tab: BrowserTab, window: (Int, Int)) -> Bool {
-  box = tab.bounding_box(css("#unreadable-notice", text: unreadable))
-  0.0 <= box.x <= F64(window.0) - box.width and 0.0 <= box.y <= F64(window.1) - box.height
-}
+fn unreadable_notice() -> Text { css("#unreadable-notice", text: unreadable) }
 
 test "opening the page saves the puppy that it shows, but never over anything else" {
   set_time_limit(120s)
@@ -61,11 +59,12 @@ test "a save that can be decoded, but that no game could reach, gives a new pupp
 test "a save that can't be read is announced until the first move puts it aside" {
   set_time_limit(120s)
   tab = open_with_save("oops", window: (390, 800))
-  expect is_in_sight(tab, (390, 800)) and headline(tab).starts_with("Meet ")
+  expect is_in_window(tab, unreadable_notice(), (390, 800)) and headline(tab).starts_with("Meet ")
   wait(30s)
-  expect is_in_sight(tab, (390, 800))
+  expect is_in_window(tab, unreadable_notice(), (390, 800))
   tab.reload()
-  expect is_in_sight(tab, (390, 800)) and tab.stored(:local, "course") == "oops"
+  expect is_in_window(tab, unreadable_notice(), (390, 800))
+    and tab.stored(:local, "course") == "oops"
 
   tab.click("Clear the row")
   expect not tab.screen().contains("couldn't be read")
@@ -136,7 +135,7 @@ test "in any window, the notice is in sight, and covers no control and no crate"
     each((320, 450), (320, 500), (390, 800), (667, 320), (844, 390), (1024, 650), (1280, 800))
   tab = open_with_save("oops", window: window)
   wait(1s)
-  expect is_in_sight(tab, window)
+  expect is_in_window(tab, unreadable_notice(), window)
   box = tab.bounding_box(css("#unreadable-notice"))
   expect not tab.bounding_boxes(css("button, select, .prompt")).any(other => other.overlaps(box))
   canvas = tab.bounding_box(css("canvas"))
@@ -147,7 +146,7 @@ test "in any window, the notice is in sight, and covers no control and no crate"
   wait(1s)
   tab.reload()
   wait(1s)
-  expect is_in_sight(tab, window)
+  expect is_in_window(tab, unreadable_notice(), window)
 }
 
 test "no control moves when the notice goes" {

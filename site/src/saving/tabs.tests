@@ -1,7 +1,7 @@
 import json
 import test_tabs { open_tab }
-import ../players { click_when_shown, headline, resume, saved_course, score, wait_for }
-import ../rules/trainers { after, after_first_lesson, drilled }
+import ../helpers/players { click_when_shown, headline, resume, saved_course, score, wait_for }
+import ../helpers/trainers { after, after_first_lesson, drilled }
 import ../words/narration
 
 with test_tabs

@@ -1,6 +1,6 @@
 import test_tabs { css, wait }
-import ../players { color_at, headline, resume }
-import ../rules/trainers { neglected_after }
+import ../helpers/players { color_at, headline, resume }
+import ../helpers/trainers { neglected_after }
 
 with test_tabs
 

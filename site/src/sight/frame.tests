@@ -1,8 +1,8 @@
 import test_tabs { BrowserTab, css, role, wait }
-import ../players { headline, is_in_plain_sight, resume, wait_for }
+import ../helpers/players { headline, is_in_plain_sight, resume, wait_for }
+import ../helpers/trainers { after_first_lesson }
 import ../rules/course { Course }
 import ../rules/cues { shortcuts }
-import ../rules/trainers { after_first_lesson }
 import ../scene/floor_plan
 
 with test_tabs

@@ -1,8 +1,9 @@
 import test_tabs { css }
-import ../players { open_with_save, resume }
+import ../helpers/mabel { mabel_inspected }
+import ../helpers/old_saves { before_notebook_save }
+import ../helpers/players { open_with_save, resume }
+import ../helpers/trainers { drilled }
 import ../rules/course { Course }
-import ../rules/evidence { old_save }
-import ../rules/trainers { drilled, mabel_inspected }
 
 with test_tabs
 
@@ -30,7 +31,7 @@ test "later inspections have their own days and cues" {
 
 // She also sat twice at the inspection, where there are no treats to give.
 test "each sit in a lesson is marked with its treat or lack of one, in sight on a phone" {
-  tab = open_with_save(old_save(), window: (390, 800))
+  tab = open_with_save(before_notebook_save.utf8_lossy(), window: (390, 800))
   marks = [1, 2, 3, 4, 5, 6].map(
     crate => tab.texts(css(".wags > :nth-child({crate}) .reward")).join(", ")
   )

@@ -1,7 +1,7 @@
 import test_tabs { css, wait }
-import ../players { headline, resume, saved_course }
+import ../helpers/players { headline, resume, saved_course }
+import ../helpers/trainers { drilled }
 import ../rules/course { Course }
-import ../rules/trainers { drilled }
 
 with test_tabs
 

@@ -1,7 +1,7 @@
 import test_tabs { BrowserTab, css, wait }
-import ../players { resume, trusts }
+import ../helpers/mabel { mabel_on_day_two }
+import ../helpers/players { resume, trusts }
 import ../rules/course { Course }
-import ../rules/trainers { mabel_on_day_two }
 
 with test_tabs
 

@@ -1,11 +1,10 @@
 import json
 import test_tabs { BrowserTab, becomes_true, css, role, wait }
-import ../players {
-  click_when_shown, headline, is_in_plain_sight, open_with_save, resume, saved_course, wait_for,
+import ../helpers/mabel { mabel_inspected }
+import ../helpers/players {
+  click_when_shown, headline, open_with_save, resume, saved_course, wait_for,
 }
-import ../rules/trainers {
-  after, after_first_lesson, after_row, drilled, finish_row, mabel_inspected,
-}
+import ../helpers/trainers { after, after_first_lesson, after_row, drilled }
 
 with test_tabs
 
@@ -78,8 +77,7 @@ test "a lesson can be played with Enter alone, once Tab has gone to its button" 
 // Games in which she's about to sit or to finish a row, each with the main button that comes next.
 fn searches() -> List<(Course, Text)> {
   five_sniffs = List.filled(5, Move.sniff)
-  var last_lesson = after(drilled(0, 8), [:send_in])
-  finish_row(edit last_lesson)
+  last_lesson = after_row(drilled(0, 8), [:send_in])
   [
     (after(Course(0), [:send_in]), "Give a treat"),
     (after(Course(0), [:clear, :toggle(1, :tape), :send_in]), "No treat"),

@@ -1,11 +1,9 @@
 import test_tabs { BrowserTab, becomes_true, css, open_tab }
-import ../players { click_when_shown, headline, open_with_save, resume, trusts, wait_for }
+import ../helpers/mabel { mabel_edited, mabel_inspected, mabel_laid_out, mabel_let_down }
+import ../helpers/old_saves { before_notebook_save }
+import ../helpers/players { click_when_shown, headline, open_with_save, resume, trusts, wait_for }
+import ../helpers/trainers { after_first_lesson, after_row }
 import ../rules/course { Course }
-import ../rules/evidence { old_save }
-import ../rules/trainers {
-  after, after_first_lesson, after_row, mabel_edited, mabel_inspected, mabel_laid_out,
-  mabel_let_down,
-}
 
 with test_tabs
 
@@ -45,7 +43,7 @@ fn percents(lengths: [F64], whole: F64) -> Text {
 }
 
 test "a game that was saved before there was a notebook shows one" {
-  expect trusts(open_with_save(old_save())) == "26 52 18 10 18–68 10"
+  expect trusts(open_with_save(before_notebook_save.utf8_lossy())) == "26 52 18 10 18–68 10"
 }
 
 test "an edited save shows what the trainer knew, until a wag can't fit" {
@@ -92,7 +90,8 @@ test "the line names her grade, or the two that the notebook leaves open" {
 }
 
 test "a game that was saved before there was a line shows one" {
-  expect readiness(open_with_save(old_save())) == "If her shift were now: Office dog"
+  expect readiness(open_with_save(before_notebook_save.utf8_lossy()))
+    == "If her shift were now: Office dog"
 }
 
 test "the line changes at the answer that makes the difference, in every tab and after a reload" {

@@ -1,6 +1,6 @@
 import test_tabs { css }
-import ../players { resume }
-import ../rules/trainers { drilled }
+import ../helpers/players { resume }
+import ../helpers/trainers { drilled }
 
 with test_tabs
 

@@ -1,8 +1,8 @@
 import json
 import test_tabs { BrowserTab, css, wait }
-import ../players { color_at, resume, saved_course, wait_for }
+import ../helpers/players { color_at, resume, saved_course, wait_for }
+import ../helpers/trainers { after, after_first_lesson }
 import ../rules/course { Course, Move }
-import ../rules/trainers { after_first_lesson }
 import ../scene/floor_plan { crate_x }
 
 with test_tabs
@@ -25,22 +25,14 @@ test "each meter is as long as her wag, and turns yellow if she sat" {
 }
 
 test "her thought bubble has the cues of the crate that she's sitting at" {
-  var course = Course(0)
-  for move in [Move.clear, Move.toggle(0, :tape), Move.toggle(0, :puddle), Move.send_in] {
-    course.play(move)
-  }
-
-  tab = resume(course)
+  tab = resume(after(Course(0), [:clear, :toggle(0, :tape), :toggle(0, :puddle), :send_in]))
   wait(3s)
   expect color_at(tab, 155.0, 59.0) == "#2563d9"
   expect color_at(tab, 207.0, 72.0) == "#2bb0c4"
 }
 
 test "the inspector's crates are drawn in place of the trainer's, with their lids on" {
-  var course = after_first_lesson(0)
-  course.play(:go_on)
-  course.play(:guess(:tape))
-  tab = resume(course)
+  tab = resume(after(after_first_lesson(0), [:go_on, :guess(:tape)]))
   wait(600ms)
   expect color_at(tab, crate_x(3) + 30.0, 285.0) == "#2563d9"
   expect color_at(tab, crate_x(4) + 30.0, 285.0) != "#2563d9"
@@ -101,12 +93,10 @@ fn crates_showing(tab: BrowserTab, color: Str, x: F64, y: F64) -> List<Int> {
 
 test "the other props and the rotten fruit are drawn where they were packed" {
   set_time_limit(120s)
-  var course = Course(0)
   moves: List<Move> = [
     :clear, :toggle(0, :sticker), :toggle(2, :puddle), :toggle(3, :sandwich), :pack(4, :rotten),
   ]
-  for move in moves { course.play(move) }
-  tab = resume(course)
+  tab = resume(after(Course(0), moves))
   wait(1s)
   expect crates_showing(tab, "#dc3b3b", 36.0, 321.0) == [0]
   expect crates_showing(tab, "#2bb0c4", -10.0, 342.0) == [2]

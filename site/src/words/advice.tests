@@ -1,13 +1,13 @@
 import random
+import ../helpers/trainers { after, after_row, random_game, random_move }
 import ../rules/course { Course, Move }
 import ../rules/crates { Contents, Crate, Place }
+import ../rules/cues { Clues, Prop, props }
+import ../rules/diary { exposed }
 import ../rules/evidence { notebook_of }
 import ../rules/forecast { outlook, wag_at }
 import ../rules/mind { Mind }
-import ../rules/cues { Clues, Prop, props }
-import ../rules/diary { exposed }
 import ../rules/tally { Reward }
-import ../rules/trainers { after, after_row, random_move }
 import ./narration { line }
 
 // She sat if there's a reward. The crate in place 5 has a shortcut, since it's the last.
@@ -68,10 +68,9 @@ fn is_true(words: Str, visits: [Visit], was: Mind, now: Mind) -> Bool {
 }
 
 test "however she's trained, the advice after a lesson is true" (seed: u32) {
-  var course = Course(seed), rng = random.new(seed), morning = Mind {}
-  while course.phase != :graduated {
+  var morning = Mind {}
+  for course in random_game(seed) {
     if course.phase == :planning { morning = course.mind }
-    course.play(random_move(edit rng)) catch _ { continue }
     if course.phase == :reviewing(:lesson) {
       visits = course.search.visits
       words = after_lesson(visits, notebook_of(course))
@@ -202,9 +201,7 @@ test "whatever was done on day 1, day 2's words get her to sit, and are the usua
 }
 
 test "however she's trained, one more cue earns a sit if the advice says so" (seed: u32) {
-  var course = Course(seed), rng = random.new(seed)
-  while course.phase != :graduated {
-    course.play(random_move(edit rng)) catch _ { continue }
+  for course in random_game(seed) {
     if not line(course).detail.contains("Add a cue that she likes") { continue }
     for visit in course.search.visits.filter(visit => visit.clues.has(:mold) and not visit.sat) {
       with_one_more = props.map(prop => Clues { ..visit.clues, props: visit.clues.props + [prop] })

@@ -1,6 +1,6 @@
 import test_tabs { BrowserTab, css }
-import ../players { headline, resume, trusts, wait_for }
-import ../rules/trainers { drilled, neglected_after }
+import ../helpers/players { headline, resume, trusts, wait_for }
+import ../helpers/trainers { drilled, neglected_after }
 
 with test_tabs
 

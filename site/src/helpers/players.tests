@@ -1,8 +1,8 @@
 // Steps that the page tests share.
 import json
 import test_tabs { BrowserTab, TestColor, becomes_true, css, open_blank_tab, wait }
-import ./rules/course { Course }
-import ./scene/floor_plan
+import ../rules/course { Course }
+import ../scene/floor_plan
 
 // Opens the page with this game saved in the browser.
 pub fn resume(course: Course, window: (Int, Int) = (1280, 800)) -> BrowserTab {
@@ -47,14 +47,16 @@ pub fn saved_course(tab: BrowserTab) -> Course {
   json.decode<Course>(tab.stored(:local, "course") else "")
 }
 
+pub fn is_in_window(tab: BrowserTab, target: Str, window: (Int, Int)) -> Bool {
+  box = tab.bounding_box(target)
+  0.0 <= box.x <= F64(window.0) - box.width and 0.0 <= box.y <= F64(window.1) - box.height
+}
+
 // Whether the whole of this element is in the window. The test fails if something lies over it.
 pub fn is_in_plain_sight(tab: BrowserTab, target: Str, window: (Int, Int)) -> Bool {
-  box = tab.bounding_box(target)
-  if not (0.0 <= box.x <= F64(window.0) - box.width
-      and 0.0 <= box.y <= F64(window.1) - box.height) {
-    return false
-  }
+  if not is_in_window(tab, target, window) { return false }
 
+  box = tab.bounding_box(target)
   for y in [2.0, box.height - 2.0] { tab.point_at(target, box.width / 2.0, y) }
   true
 }
