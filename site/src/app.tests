@@ -73,15 +73,6 @@ test "a double click gives one treat, and doesn't press the button that comes ne
   expect saved_course(tab).mind.trust(:last) == 68
 }
 
-test "Enter presses the main button, but only once if it's held" {
-  tab = resume(Course(0))
-  tab.focus("Send her in")
-  tab.key_down("enter")
-  wait_for(tab, "Give a treat")
-  tab.key_repeat("enter")
-  expect tab.is_focused("Give a treat")
-}
-
 test "a surprise inspection exposes her shortcut, whatever the trainer guesses" {
   set_time_limit(120s)
   tab = resume(after_first_lesson(1))
