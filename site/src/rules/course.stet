@@ -1,10 +1,12 @@
 // The whole game: nine lessons, three surprise inspections, and a shift.
+part proofs/moves, proofs/whole_course
+
 import json { Json }
 import ./crates { Contents, Crate, Place, Row, row_size }
 import ./cues { Clues, Cue, Prop, Shortcut, props }
 import ./diary { Entry, Occasion, shift_tally, suits }
 import ./inspection
-import ./layout { Layout }
+import ./layout { Layout, Shortage }
 import ./mind { Mind }
 import ./puppy { Puppy, is_spoiled, is_untrained, lesson_count }
 import ./search { Search, continues, has_learned }
@@ -124,126 +126,31 @@ pub fn Course.next_clues(self) -> Clues? {
 
 pub fn Course.next_wag(self) -> Int? { @mind.wag(try @next_clues()) }
 
-// Whether this is a move that takes the course on from where it is.
-spec fn Course.awaits(self, move: Move) -> Bool {
-  match @phase {
-    :planning => move == :send_in
-    :searching(_) => if @is_begging() { move is :answer(_) } else { move == :sniff }
-    :reviewing(_) => move == :go_on
-    :knock => move is :guess(_)
-    :graduated => false
-  }
-}
-
-// How far the course has got. A row counts 16, which leaves room for six sniffs and six answers.
-spec fn Course.progress(self) -> Int {
-  16 * @diary.size + match @phase {
-    :reviewing(_) => 0
-    :planning | :knock | :graduated => 1
-    :searching(_) => 2 * @search.visits.size + if @is_begging() { 2 } else { 3 }
-  }
-}
-
+// The rules that these claims name are spelled out in proofs/moves.stet.
 pub fn Course.play(edit self, move: Move) {
+  // A move is refused only for want of supplies, and then it changes nothing.
   claim never panics
+  claim fails == lacks_supplies(old self, move)
   claim if fails { identical(self, old self) }
-  claim if @day != old @day { @phase == :planning }
 
-  // An awaited move always gets somewhere.
+  // An awaited move gets somewhere. Any other, such as a second click, changes only the layout.
   claim if old @awaits(move) { @progress() > old @progress() }
-
-  // Repacking changes only the layout. Any other move that isn't awaited, such as a second click on
-  // a button, does nothing.
   claim if not old @awaits(move) { identical(self, Course { ..old self, layout: @layout }) }
 
-  // A move is refused only for want of supplies.
-  claim fails == match (old @phase, move) {
-    (:planning, :pack(place, contents)) =>
-      contents.spoons > old @layout.spoons_left() + (old @layout).row[place].contents.spoons
-    (:planning, :toggle(place, prop)) =>
-      old @layout.props_left() == 0 and not (old @layout).row[place].props.has(prop)
-    else => false
-  }
+  // Each day has a morning, in which the trainer lays out the lesson.
+  claim if @day != old @day { @phase == :planning }
+  claim if succeeds { lays_out_as_asked(old self, move, self) }
+  claim waits_to_be_sent_in(old self, move, self)
 
-  // She learns from an answer to a sit in a lesson, or from the night guard, and from nothing else.
-  claim if move is :answer(reward)
-      and old @phase == :searching(:lesson)
-      and old @search.visits.last() is some(visit)
-      and visit.sat
-      and visit.reward is none {
-    has_learned(@mind, old @mind, visit.clues, reward)
-      and @search.visits.size == old @search.visits.size
-      and @search.visits.last() == Visit { ..visit, reward }
-  } else if @day != old @day and @puppy.mishap_before(@day) is some(mishap) {
-    is_spoiled(@mind, old @mind, mishap.prop)
-  } else {
-    identical(@mind, old @mind)
-  }
+  // Each row has the right crates.
+  claim lesson_is_as_laid_out(old self, move, self)
+  claim inspection_goes_by_her_mind(old self, move, self)
+  claim pallet_goes_by_her_seed(old self, self)
 
-  // Her wag, and whether she sits, are decided by her mind, from the clues of the crate that she
-  // has reached. The visit is judged by what's really in the crate. After a sit in a lesson she
-  // waits, and otherwise the row ends at its sixth crate.
-  claim if move == :sniff
-      and old @phase is :searching(_)
-      and not old @is_begging()
-      and old @search.next_place() is some(place) {
-    @search.visits.size == place + 1
-      and @search.visits[place].sat == @mind.sits(@search.row[place].clues(place))
-      and @search.visits[place].wag == @mind.wag(@search.row[place].clues(place))
-      and @search.visits[place].wag == old @next_wag()
-      and @search.visits[place].is_moldy == (@search.row[place].contents != :fresh)
-      and @search.visits[place].reward is none
-      and (@phase == old @phase) == (place < 5 or @is_begging())
-      and @is_begging() == (old @phase == :searching(:lesson) and @search.visits[place].sat)
-  }
-
-  // A treat raises her trust in every cue at that crate, unless it's already complete.
-  claim if move == :answer(:treat)
-      and old @is_begging()
-      and old @search.visits.last() is some(visit) {
-    every cue: Cue {
-      if visit.clues.has(cue) {
-        @mind.trust(cue) > old @mind.trust(cue) or @mind.trust(cue) == 100
-      } else {
-        @mind.trust(cue) == old @mind.trust(cue)
-      }
-    }
-  }
-
-  // No other move adds a visit, and she doesn't leave a sit in a lesson until it's answered.
-  claim if @search.visits.size > old @search.visits.size {
-    move == :sniff and old @phase is :searching(_) and not old @is_begging()
-  }
-
-  // The layout changes only while it's being planned, and just as the trainer asks.
-  claim if succeeds {
-    @layout == match (old @phase, move) {
-      (:planning, :pack(place, contents)) => (old @layout).packed(place, contents)
-      (:planning, :toggle(place, prop)) => (old @layout).toggled(place, prop)
-      (:planning, :clear) => Layout()
-      else => old @layout
-    }
-  }
-
-  // Her shift's pallets don't depend on how she was trained.
-  claim if @phase != old @phase and @phase is :searching(:shift(pallet)) {
-    @search.row == shift.pallet(@puppy.seed, pallet)
-  }
-
-  // A lesson begins, and a morning ends, only when the trainer sends her in.
-  claim if @phase != old @phase and (@phase == :searching(:lesson) or old @phase == :planning) {
-    old @phase == :planning and move == :send_in
-  }
-
-  // The row that she's sent along is the one that the trainer laid out.
-  claim if old @phase == :planning and move == :send_in {
-    @phase == :searching(:lesson) and @search.row == old @layout.row
-  }
-
-  // Whatever the trainer guesses, the inspector goes by her mind.
-  claim if old @phase == :knock and move is :guess(guess) {
-    @phase == :searching(:inspection(@mind.favorite_shortcut(), guess))
-  }
+  // She decides and learns by her own rules, and in no other way.
+  claim decides_by_the_clues(old self, move, self)
+  claim visits_only_by_sniffing(old self, move, self)
+  claim learns_only_from_answers_and_the_guard(old self, move, self)
 
   match (@phase, move) {
     (:planning, :pack(place, contents)) => @layout = @layout.packed(place, contents)
@@ -316,73 +223,4 @@ fn Course.sleep(edit self) {
   @phase = :planning
   @day += 1
   if @puppy.mishap_before(@day) is some(mishap) { mishap.spoil(edit @mind) }
-}
-
-// The game can't get stuck or go on forever. Until it's over, some move is awaited, and each of
-// those adds to a progress that has a limit.
-pub proof fn always_reaches_its_end(course: Course) {
-  claim (course.phase != :graduated) == any move: Move { course.awaits(move) }
-  claim 0 <= course.progress() <= 16 * 15 + 1
-
-  prove course.phase == :graduated
-    or course.awaits(:send_in)
-    or course.awaits(:sniff)
-    or course.awaits(:answer(:treat))
-    or course.awaits(:go_on)
-    or course.awaits(:guess(:tape))
-}
-
-// She can't be trained into a corner. On any morning, whatever she has learned, the day's supplies
-// are enough for these moves, and she ends up sitting beside mold. This is only here to be proved.
-pub fn can_always_earn_a_treat(take course: Course) -> Bool {
-  require course.phase == :planning
-  claim succeeds and result
-
-  course.play(:clear)
-  course.play(:pack(5, :rotten))
-  course.play(:toggle(5, :tape))
-  course.play(:toggle(5, :sandwich))
-  course.play(:toggle(5, :puddle))
-  course.play(:toggle(5, :sticker))
-  course.play(:send_in)
-  spec row = course.search.row
-
-  // She walks past five bare crates, and the sixth has every cue, which is worth at least 60.
-  prove every place in 0..5 { row[place] == Crate {} }
-  prove row[5].contents == :rotten and row[5].props == props
-  spec her_mind = course.mind
-  prove every place in 0..row_size { her_mind.sits(row[place].clues(place)) == (place == 5) }
-  for place in 0..row_size {
-    invariant course.phase == :searching(:lesson) and course.search.row == row
-    invariant course.mind == her_mind
-    invariant course.search.visits.size == place and course.is_begging() == (place == row_size)
-
-    course.play(:sniff)
-  }
-
-  course.is_begging() and course.search.visits.last()?.clues.has(:mold) == true
-}
-
-// Her final score counts each of the shift's 18 crates once, and no other crate.
-pub proof fn is_scored_on_her_whole_shift(course: Course) {
-  require course.phase == :graduated
-
-  spec rows = course.diary
-  spec visits = rows[12].search.visits + rows[13].search.visits + rows[14].search.visits
-  spec score = shift_tally(rows)
-  claim score.finds + score.misses + score.false_alarms + score.correct_passes == 18
-  claim score.finds == visits.count(visit => visit.is_moldy and visit.sat)
-  claim score.misses == visits.count(visit => visit.is_moldy and not visit.sat)
-  claim score.false_alarms == visits.count(visit => not visit.is_moldy and visit.sat)
-  claim course.grade() == shift.grade(score)
-
-  prove every index in 0..15 { (rows[index].occasion is :shift(_)) == (index >= 12) }
-  prove rows[..12].filter(entry => entry.occasion is :shift(_)).is_empty()
-  prove identical(rows, rows[..12] + [rows[12], rows[13], rows[14]])
-  prove identical(rows.filter(entry => entry.occasion is :shift(_)), [rows[12], rows[13], rows[14]])
-  prove identical(
-    rows.filter(entry => entry.occasion is :shift(_)).flat_map(entry => entry.search.visits),
-    visits,
-  )
-  prove visits.size == 18
 }

@@ -2,7 +2,6 @@ import json
 import ../helpers/old_saves { first_release_save }
 import ../helpers/trainers { after, after_first_lesson, after_row, coached, drilled, finish_day }
 import ./diary
-import ./layout { Shortage }
 import ./tally { Tally }
 
 // Puppy 0 follows blue tape. Her first row has rotten, taped crates in the second and fifth places.
