@@ -1,17 +1,16 @@
 // How she'd be graded if her shift began now, as far as the notebook can tell.
+part proofs/true_readiness
+
 import ./course { Course }
 import ./cues { Clues, Prop, shortcuts }
-import ./evidence { as_it_stands, keeps_her_secrets, look_alike, notebook_of }
+import ./evidence { as_it_stands, look_alike, notebook_keeps_her_secrets, notebook_of }
 import ./mind { Mind, Trust, wag_to_sit }
 import ./notebook { Notebook }
-import ./rehearsal { work_shift }
+import ./proofs/rehearsal { work_shift }
 import ./shift { Grade, grade_for, mistakes_of }
 
 // The worst and the best grade that the notebook's ranges allow.
 pub data Readiness { worst: Grade, best: Grade }
-
-// Grades are listed from the best down.
-spec fn Readiness.has(self, grade: Grade) -> Bool { Int(@best) <= Int(grade) <= Int(@worst) }
 
 pub fn Readiness.text(self) -> Text {
   match Int(@worst) - Int(@best) {
@@ -131,50 +130,4 @@ fn trusts_to_try(notebook: Notebook, extreme: Extreme, prop: Prop, rest_of_wag: 
     :worst => [(enough - 1).clamp(bottom, top), top]
     :best => [bottom, enough.clamp(bottom, top)]
   }
-}
-
-// The shift's three moldy crates that have props.
-const taped_speck = Clues { smell: :faint, props: [:tape] }
-const wet_rot = Clues { smell: :strong, props: [:puddle] }
-const stickered_speck = Clues { smell: :faint, props: [:sandwich, :sticker] }
-
-// Which of `minds_to_try` stands in for this mind.
-spec fn stand_in_index(mind: Mind) -> Int {
-  (if mind.sits(taped_speck) { 4 } else { 0 })
-    + (if mind.sits(wet_rot) { 2 } else { 0 })
-    + (if mind.sits(stickered_speck) { 1 } else { 0 })
-}
-
-// She trusts mold as much and no shortcut more, and still finds all that the other does.
-spec fn is_no_worse(one: Mind, other: Mind) -> Bool {
-  one.trust(:mold) >= other.trust(:mold)
-    and (every cue in shortcuts { one.trust(cue) <= other.trust(cue) })
-    and every clues in [taped_speck, wet_rot, stickered_speck] {
-      if other.sits(clues) { one.sits(clues) }
-    }
-}
-
-proof fn makes_no_more_mistakes(one: Mind, other: Mind) {
-  claim if is_no_worse(one, other) { mistakes_of(one) <= mistakes_of(other) }
-}
-
-// The line is never wrong. `now` is any game whose notebook is right, and `trained` is one whose
-// shift is about to begin, with the mind that she has now. This is only here to be proved.
-pub fn comes_true(now: Course, take trained: Course) -> ProofOnly<Bool> {
-  proved require as_it_stands(now).allows(now.mind)
-  proved require trained.phase == :reviewing(:lesson)
-    and trained.day == 9
-    and trained.mind == now.mind
-  claim succeeds and result
-
-  readiness = readiness_of(notebook_of(now))
-  grade = work_shift(trained)
-  proof_only(readiness.has(grade))
-}
-
-pub proof fn gives_nothing_away(one: Course, other: Course) {
-  require look_alike(one, other)
-  claim readiness_of(notebook_of(one)) == readiness_of(notebook_of(other))
-
-  keeps_her_secrets(one, other)
 }

@@ -2,7 +2,7 @@
 import ../rules/course { Course }
 import ../rules/cues { Clues }
 import ../rules/diary { exposed, shift_tally }
-import ../rules/evidence { keeps_her_secrets, look_alike, notebook_of }
+import ../rules/evidence { look_alike, notebook_keeps_her_secrets, notebook_of }
 import ../rules/mind { wag_to_sit }
 import ../rules/puppy { guard_biscuits, lesson_count }
 import ../rules/shift { grade, pallet_count }
@@ -57,7 +57,7 @@ pub proof fn advice_keeps_her_secrets(one: Course, other: Course) {
   require one.phase == :reviewing(:lesson) or (one.phase == :planning and one.day == 2)
   claim line(one).detail == line(other).detail
 
-  keeps_her_secrets(one, other)
+  notebook_keeps_her_secrets(one, other)
   prove identical(notebook_of(one), notebook_of(other))
   prove identical(one.search.visits, other.search.visits)
   prove if one.phase == :planning {

@@ -1,9 +1,8 @@
-// Her shift, played move by move, ends in the grade that `mistakes_of` foretells. This file is only
-// here to be proved.
-import ./course { Course, is_scored_on_her_whole_shift }
-import ./crates { row_size }
-import ./diary { Entry }
-import ./shift { Grade, grade_for, mistakes_along, mistakes_of, order_makes_no_difference, pallet }
+// Her shift, played move by move, ends in the grade that `mistakes_of` foretells.
+import ../course { Course, is_scored_on_her_whole_shift }
+import ../crates { row_size }
+import ../diary { Entry }
+import ../shift { Grade, grade_for, mistakes_along, mistakes_of, order_makes_no_difference, pallet }
 
 pub fn work_shift(take course: Course) -> Grade {
   proved require course.phase == :reviewing(:lesson) and course.day == 9
