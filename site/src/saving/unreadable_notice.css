@@ -7,3 +7,6 @@ p {
   margin: 0 auto;
   font-weight: 600;
 }
+
+/* It makes way for the other notice. */
+:global(main:has(#unwritable-notice p)) p { top: 2.5rem }

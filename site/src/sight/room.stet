@@ -4,8 +4,8 @@
 // This is enough for a control or a forecast, with the largest text.
 const least_room = 100
 
-// This has to match `max-width: 560px` in style.css, masthead.css and prompt.css, which lay the
-// page out for a phone.
+// This has to match `max-width: 560px` in the sheets that lay the page out for a phone: style.css,
+// and logbook.css, masthead.css, packing.css and prompt.css in views/.
 const widest_phone = 560
 
 // In a lower window, a pinned prompt would hide her. These are about what the prompt and the

@@ -11,12 +11,12 @@
 
 [role=status] { flex: 1 1 24rem }
 h2 { margin: 0 0 4px; font-size: 1.15rem; font-weight: 700; outline: none }
-p { margin: 0; font-size: .98rem; line-height: 1.4; color: #4b4032 }
+p { margin: 0; font-size: .98rem; line-height: 1.4; color: var(--dark-brown) }
 
 .choices { display: flex; flex-wrap: wrap; gap: 8px }
 button { min-height: 46px; padding-inline: 16px; font-size: 1rem; font-weight: 600 }
-button:not(.primary) { border: 1px solid #cdbb95; background: #fff }
-button:not(.primary):hover { border-color: #24504f }
+button:not(.primary) { border: 1px solid var(--tan); background: #fff }
+button:not(.primary):hover { border-color: var(--green) }
 
 @media (max-width: 560px) {
   .prompt { min-height: 170px; align-content: start; padding: 12px 14px }

@@ -1,7 +1,7 @@
 /* It has room to wrap once, so that the bars don't move when it changes. */
 .readiness { display: grid; align-items: center; min-height: 2.8rem; padding-inline: 10px; border-radius: 8px; background: #e3f0ec }
 .readiness p { margin: 0; line-height: 1.15rem }
-.readiness strong { color: #1b3d3c }
+.readiness strong { color: var(--dark-green) }
 
 .bars { display: grid; gap: 8px; margin: 0; padding: 0; list-style: none; font-size: .88rem }
 li { display: grid; grid-template-columns: 22px 5.2rem 1fr 3.4rem; gap: 8px; align-items: center; margin: 0 }
@@ -11,7 +11,7 @@ li { display: grid; grid-template-columns: 22px 5.2rem 1fr 3.4rem; gap: 8px; ali
   display: flex;
   padding-block: 5px;
   background:
-    linear-gradient(#4b4032 0 0) 0 0 / 2px 100% no-repeat,
+    linear-gradient(var(--dark-brown) 0 0) 0 0 / 2px 100% no-repeat,
     linear-gradient(#f0e7d0 0 0) 0 50% / 100% 12px no-repeat;
 }
 

@@ -1,0 +1,1 @@
+.emblem { width: 22px; height: 22px; flex: none }
