@@ -14,7 +14,7 @@ import ./views/logbook { Logbook }
 import ./views/masthead { Masthead }
 import ./views/packing { Packing }
 import ./views/prompt { Prompt }
-import ./views/reading { Reading }
+import ./views/notebook_card { NotebookCard }
 import ./views/results { Results, ShiftScore }
 import ./views/revelation { Revelation }
 import ./views/stage { Stage }
@@ -49,7 +49,7 @@ view Page() {
       if game.current.phase == :graduated {
         <Revelation course={game.current}/>
       } else {
-        <Reading notebook={@notebook} is_in_training={game.current.is_in_training()}/>
+        <NotebookCard notebook={@notebook} is_in_training={game.current.is_in_training()}/>
       }
       <Logbook entries={game.current.diary}/>
     </div>

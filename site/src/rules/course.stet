@@ -35,7 +35,7 @@ pub type Course {
   pub readonly phase: Phase,
   pub readonly layout: Layout,
   pub readonly search: Search,
-  pub readonly diary: List<Entry>,
+  pub readonly diary: List<Entry>,  // The page shows this as the logbook.
 }
   // All through an inspection, the row tests a shortcut that she trusts no less than any other.
   claim if @phase is :searching(:inspection(suspect, _)) {

@@ -1,4 +1,5 @@
-// The record of every row that she has finished.
+// The record of every row that she has finished. The page calls it the logbook, but saved games
+// call it the diary, so the rules do too.
 import json { Json }
 import ./cues { Cue, Shortcut }
 import ./inspection

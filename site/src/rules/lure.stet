@@ -7,7 +7,9 @@ import ./mind { Mind, wag_to_sit }
 import ./notebook { Notebook }
 
 // Each is a rotten crate. It has just her shortcut, or else all four props, and only `last_crate`
-// has the last place.
+// has the last place. `more_props` and `props_elsewhere` are the same crate, but need different
+// words. The first adds to an exposed prop that isn't enough by itself, and the second keeps the
+// mold away from the last place, when that's what was exposed.
 pub type Lure = shortcut(Prop) | more_props | props_elsewhere | last_crate
 
 fn Lure.crate(self) -> Crate {

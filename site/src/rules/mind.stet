@@ -2,6 +2,7 @@
 // inside one.
 import json { Json }
 import ./cues { Clues, Cue, Shortcut, shortcuts }
+import ./tally { Reward }
 
 // A puppy is a little curious about everything, so her trust never falls to nothing.
 pub const least_trust = 10
@@ -37,6 +38,14 @@ fn Mind.pull(self, clues: Clues, cue: Cue) -> Int {
 }
 
 pub fn Mind.sits(self, clues: Clues) -> Bool { @wag(clues) >= wag_to_sit }
+
+// What she makes of the trainer's answer to a sit.
+pub fn Mind.learn(edit self, clues: Clues, reward: Reward) {
+  match reward {
+    :treat => @credit(clues)
+    :nothing => @doubt(clues)
+  }
+}
 
 // She can't tell which cue earned a treat, so she credits every one that was there.
 pub fn Mind.credit(edit self, clues: Clues) {

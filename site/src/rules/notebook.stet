@@ -145,16 +145,10 @@ pub fn Notebook.after_answer(self, clues: Clues, reward: Reward) -> Notebook {
   claim has_learned(result.bottoms, @bottoms, clues, reward)
   claim has_learned(result.tops, @tops, clues, reward)
 
-  Notebook { bottoms: answered(@bottoms, clues, reward), tops: answered(@tops, clues, reward) }
-}
-
-fn answered(take mind: Mind, clues: Clues, reward: Reward) -> Mind {
-  match reward {
-    :treat => mind.credit(clues)
-    :nothing => mind.doubt(clues)
-  }
-
-  mind
+  var bottoms = copy @bottoms, tops = copy @tops
+  bottoms.learn(clues, reward)
+  tops.learn(clues, reward)
+  Notebook { bottoms, tops }
 }
 
 // He forgets which prop it was, so any of them may have had all his biscuits, or none.

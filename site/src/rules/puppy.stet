@@ -11,8 +11,8 @@ pub const guard_biscuits = 7
 
 const names: List<Text> = ["Mabel", "Pickle", "Hazel", "Dottie", "Pepper", "Olive", "Maple"]
 
-// On the night before this day, the night guard feeds her biscuits beside a fresh crate with a
-// prop.
+// A visit from the night guard, which saved games call a mishap. On the night before this day, he
+// feeds her biscuits beside a fresh crate with a prop.
 pub data Mishap { day: Int, prop: Prop }
 pub Mishap is Json
 

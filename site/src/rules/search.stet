@@ -85,8 +85,5 @@ pub fn Search.answer_sit(edit self, reward: Reward, edit mind: Mind) {
 
   edit visit = @visits[@visits.size - 1]
   visit.reward = reward
-  match reward {
-    :treat => mind.credit(visit.clues)
-    :nothing => mind.doubt(visit.clues)
-  }
+  mind.learn(visit.clues, reward)
 }

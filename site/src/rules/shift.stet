@@ -5,6 +5,7 @@ import ./mind { Mind }
 import ./tally { Tally }
 
 pub const pallet_count = 3
+pub const most_mistakes_to_hire = 2
 
 // Every shortcut is on at least three fresh crates, so a dog who still sits for any one of them
 // isn't hired. No mold is sealed, so a good nose can be perfect.
@@ -72,8 +73,7 @@ pub fn grade(tally: Tally) -> Grade {
 pub fn grade_for(mistakes: Int) -> Grade {
   match mistakes {
     0 => :top_dog
-    1..=2 => :hired
-    3..=5 => :probation
+    1..=5 => if mistakes <= most_mistakes_to_hire { :hired } else { :probation }
     else => :office_dog
   }
 }

@@ -1,4 +1,5 @@
-// Every row that she has searched, with the newest first. It's the trainer's evidence.
+// Shows the course's diary: every row that she has searched, with the newest first. It's the
+// trainer's evidence.
 import fields
 import extra/data_table
 import ../rules/diary { Entry }

@@ -6,7 +6,7 @@ import ../rules/mind { Mind, least_trust, most_trust, wag_to_sit }
 import ../rules/notebook { Notebook }
 import ../rules/puppy { lesson_count }
 import ../scene/emblems
-import ./reading { Bars }
+import ./notebook_card { Bars }
 import ./spacing { spread }
 
 pub view Revelation(course: Course) {

@@ -5,7 +5,7 @@ import ../rules/lure { Lure, is_one_cue_short, lure_for }
 import ../rules/notebook { Notebook }
 import ../rules/tally { Visit }
 
-// The other mornings have news of their own.
+// Days 1, 4 and 7 have news of their own, and by day 2 an inspection has always exposed a shortcut.
 pub fn before_lesson(day: Int, notebook: Notebook, exposed: Shortcut?) -> Text {
   match day {
     2 if exposed is some(shortcut) => how_to_use(lure_for(notebook, shortcut))
@@ -14,7 +14,8 @@ pub fn before_lesson(day: Int, notebook: Notebook, exposed: Shortcut?) -> Text {
       + "mold by 90 to find one unaided."
     6 => "Weak shortcuts add up. Stack a few on a fresh crate, and see if she falls for it."
     8 => "Real crates come taped, wet and stickered, often several at once. Is she ready?"
-    else => "This is her last lesson. The truck comes tonight."
+    9 => "This is her last lesson. The truck comes tonight."
+    else => panic("day {day} has no advice")
   }
 }
 

@@ -5,7 +5,7 @@ import ../rules/diary { exposed, shift_tally }
 import ../rules/evidence { look_alike, notebook_keeps_her_secrets, notebook_of }
 import ../rules/mind { wag_to_sit }
 import ../rules/puppy { guard_biscuits, lesson_count }
-import ../rules/shift { grade, pallet_count }
+import ../rules/shift { grade, most_mistakes_to_hire, pallet_count }
 import ../rules/tally { Tally }
 import ./advice
 import ./verdict
@@ -45,7 +45,7 @@ pub fn line(course: Course) -> Line {
     :reviewing(:shift(pallet)) => Line {
       title: "Pallet {pallet + 1}: {score(course.search.tally())}",
       detail: "She has made {shift_tally(course.diary).mistakes().with_noun("mistake", "mistakes")} "
-        + "tonight. The warehouse hires a dog who makes no more than 2.",
+        + "tonight. The warehouse hires a dog who makes no more than {most_mistakes_to_hire}.",
     }
     :graduated => ending(course)
   }

@@ -1,4 +1,5 @@
-// A bar for her trust in each cue, and the grade that they'd add up to.
+// The notebook, which the page heads "What she trusts". It has a bar for her trust in each cue, and
+// the grade that they'd add up to.
 import ../rules/cues { Cue }
 import ../rules/mind { wag_to_sit }
 import ../rules/notebook { Notebook }
@@ -7,7 +8,7 @@ import ../scene/emblems
 import ./emblem { Emblem }
 import ./figure { Figure }
 
-pub view Reading(notebook: Notebook, is_in_training: Bool) {
+pub view NotebookCard(notebook: Notebook, is_in_training: Bool) {
   <section class="note">
     <h2>"What she trusts"</h2>
     if is_in_training { <ReadinessLine notebook={notebook}/> }
