@@ -4,10 +4,34 @@ import ./helpers/players {
 }
 import ./helpers/trainers { after_first_lesson, after_row, drilled }
 import ./rules/course { Course }
+import ./rules/cues { props }
 
 with test_tabs
 
 // Puppy 0 is Mabel, who follows blue tape. Puppy 4 is Pepper, who follows the last place.
+
+// These five puppies have the five habits, and this lesson depends on nothing else about her.
+test "the first lesson in README.md goes as it says, whichever puppy comes" {
+  set_time_limit(240s)
+  course = Course(u32(each(0..5)))
+  tab = resume(course)
+  tab.click("Clear the row")
+  tab.type("Contents of crate 6", "Rotten, 2 spoons")
+  for prop in props { tab.click("{prop.label} on crate 6") }
+  expect tab.texts(css(".forecast strong"))[5] == "Will sit"
+
+  tab.click("Send her in")
+  wait_for(tab, "{course.puppy.name} sits at crate 6, and it's moldy!")
+  expect tab.texts(css(".result small"))[5] == "Wag 110, sat"
+  tab.click("Give a treat")
+  expect headline(tab) == "6 of 6 right."
+
+  click_when_shown(tab, "Call it a day")
+  tab.click("Puddle")
+  wait_for(tab, "Caught! She has been following {course.puppy.habit.phrase}.")
+  expect tab.texts(css(".outcome.is-miss")).size == 2
+  expect tab.has_text(css(".prompt"), "is 68 out of 100, and in mold it's 18.")
+}
 
 test "a lesson shows what she did at each crate, and counts it once" {
   set_time_limit(120s)
